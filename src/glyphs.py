@@ -1,0 +1,71 @@
+"""The Python side of glyphs.stet."""
+import re
+import unicodedata
+
+from stet import Ending, Glyph, Kind
+
+FINAL_RIEUL = "\N{HANGUL JONGSEONG RIEUL}"
+
+# Keycaps such as 1️⃣, and the few other emoji that Unicode builds on a digit or a letter.
+LETTERED_EMOJI = re.compile("[0-9]\ufe0f?\u20e3|[\u2139\u24c2\U0001f170\U0001f171\U0001f17e\U0001f17f]\ufe0f")
+
+# The Hangul fillers look blank, though Unicode calls them letters.
+GAP = re.compile(r"[\s_\uff3f\u115f\u1160\u3164\uffa0]")
+
+# Symbols that a reader would say: percentages, units, and letters in circles, brackets or squares.
+SPOKEN_SYMBOL = re.compile("[%％‰℃℉\u249c-\u24e9\u3200-\u327e\u3280-\u33ff\U0001f110-\U0001f189]")
+
+# Marks that belong to no alphabet, such as underlines and variation selectors.
+GENERIC_MARK = re.compile(
+    "[\u0300-\u036f\u0488\u0489\u1ab0-\u1aff\u1dc0-\u1dff\u20d0-\u20ff\ufe00-\ufe2f\U000e0100-\U000e01ef]"
+)
+
+# unicodedata calls an emoji unassigned if it's newer than Python, as 🩷 is for 3.11.
+EMOJI_BLOCKS = re.compile("[\U0001f000-\U0001faff]")
+
+
+def syllable_ending(syllable):
+    _initial, _vowel, *final = unicodedata.normalize("NFD", syllable)
+    if not final:
+        return Ending.vowel
+    return Ending.rieul if final == [FINAL_RIEUL] else Ending.consonant
+
+
+def plain_form(char):
+    """Turns Ｌ or 𝓛 into l. A lone jamo stays as it is, since its other form would join its neighbors."""
+    if unicodedata.name(char, "").startswith(("HANGUL", "HALFWIDTH HANGUL")):
+        return char
+    return unicodedata.normalize("NFKC", char).casefold()
+
+
+def glyph_of(char, follows_letter):
+    category = unicodedata.category(char)
+    if "가" <= char <= "힣":
+        return Glyph(Kind.syllable(syllable_ending(char)), char)
+    if GAP.match(char):
+        return Glyph(Kind.gap, char)
+    if category in ("Cc", "Cf"):
+        return None
+    if category.startswith("M"):
+        # In Thai or Hindi, a mark is part of the spelling, so dropping it would make another word.
+        return Glyph(Kind.letter, char) if follows_letter and not GENERIC_MARK.match(char) else None
+    if category == "Nd" and plain_form(char).isascii():
+        return Glyph(Kind.digit, plain_form(char))
+    if category.startswith("L"):
+        return Glyph(Kind.letter, plain_form(char))
+    if SPOKEN_SYMBOL.match(char):
+        return Glyph(Kind.letter, char)
+    if category.startswith(("P", "S")) or (category == "Cn" and EMOJI_BLOCKS.match(char)):
+        return Glyph(Kind.ornament, char)
+
+    # What's left, such as ② or Ⅱ, may have a sound, so it mustn't be skipped.
+    return Glyph(Kind.letter, char)
+
+
+def of(text):
+    glyphs = []
+    for char in unicodedata.normalize("NFC", LETTERED_EMOJI.sub("*", text)):
+        follows_letter = bool(glyphs) and glyphs[-1].kind == Kind.letter
+        if glyph := glyph_of(char, follows_letter):
+            glyphs.append(glyph)
+    return glyphs

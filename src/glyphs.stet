@@ -1,0 +1,17 @@
+// Asks Python's unicodedata what each character of a text is. glyphs.py answers the port.
+import ./particles { Ending }
+
+pub type Kind =
+  | syllable(Ending)  // a whole Hangul syllable
+  | digit
+  | letter    // anything else that may be read out, such as a, 星 or ㅋ
+  | gap       // a space or an underscore, which ends a word
+  | ornament  // punctuation, a symbol or an emoji
+
+// `text` is in the form that tables are searched by: composed, in lower case and in a plain font.
+pub data Glyph { kind: Kind, text: Text }
+
+pub port Glyphs {
+  // Invisible characters, and marks such as underlines, have no glyph.
+  of(text: Str) readonly -> List<Glyph>
+}

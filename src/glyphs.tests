@@ -1,0 +1,47 @@
+// These tests call the real Python.
+
+fn kinds(text: Str) -> List<Kind> { Glyphs.of(text).map(glyph => glyph.kind) }
+fn plain(text: Str) -> Text { Glyphs.of(text).map(glyph => glyph.text).join("") }
+
+// Unicode orders the syllables so that their 28 finals repeat: none comes first, and ㄹ ninth.
+test "every Hangul syllable has the ending that its code point gives" {
+  for index in 0..11_172 {
+    syllable = Char.of(u32(0xac00 + index)) else panic("a syllable is a character")
+    ending: Ending = match index % 28 {
+      0 => :vowel
+      8 => :rieul
+      else => :consonant
+    }
+
+    expect Glyphs.of("{syllable}") == [Glyph { kind: :syllable(ending), text: "{syllable}" }]
+  }
+}
+
+test "a syllable that was typed as jamo is composed" {
+  expect Glyphs.of("\u{1107}\u{1167}\u{11af}") == [Glyph { kind: :syllable(:rieul), text: "별" }]
+}
+
+test "a final that modern Hangul lacks isn't mistaken for a vowel ending" {
+  expect kinds("가\u{11eb}") == [:syllable(:vowel), :letter]
+}
+
+test "symbols and emoji are ornaments" {
+  text = each("♡", "★", "~", "!", "™", "❤️", "🩷", "👍🏽", "👩‍👩‍👧", "🇰🇷", "1️⃣", "#️⃣", "ℹ️", "🅰️", "(^^)")
+  expect not kinds(text).is_empty() and kinds(text).all(kind => kind is :ornament)
+}
+
+test "whatever may be read out is a letter" {
+  expect kinds(each("a", "星", "ー", "ㅋ", "②", "Ⅱ", "²", "ⓐ", "㉮", "%", "㎏", "୧", "\u{e000}"))
+    == [:letter]
+}
+
+test "blanks are gaps" {
+  expect kinds(each(" ", "_", "\u{a0}", "\u{3000}", "\u{3164}")) == [:gap]
+}
+
+expect kinds("7７𝟕") == [:digit, :digit, :digit] and plain("7７𝟕") == "777"
+expect plain("LUNA Ｌｕｎａ 𝓛𝓾𝓷𝓪") == "luna luna luna"
+expect plain("l\u{332}u\u{200b}n\u{336}a\u{fe0f}") == "luna"
+expect plain("Rose\u{301}") == "rosé"
+expect plain("कमी") == "कमी" and plain("지\u{940}") == "지"
+expect plain("ㅇㅠ") == "ㅇㅠ"
