@@ -1,0 +1,41 @@
+// Splits a name into words, from its end, since that's the end that chooses the particle.
+import ./glyphs { Glyph }
+
+pub fn is_decoration(glyph: Glyph) -> Bool { glyph.kind is :gap | :ornament }
+pub fn is_syllable(glyph: Glyph) -> Bool { glyph.kind is :syllable(_) }
+pub fn is_digit(glyph: Glyph) -> Bool { glyph.kind is :digit }
+
+pub fn text_of(glyphs: [Glyph]) -> Text { glyphs.map(glyph => glyph.text).join("") }
+
+// Returns where the run of matching glyphs at the end begins.
+pub fn start_of_last_run(glyphs: [Glyph], matches: fn(Glyph) -> Bool) -> Size {
+  before = glyphs.find_last_where(glyph => not matches(glyph)) else return 0
+  before + 1
+}
+
+pub fn without_trailing_decorations(glyphs: [Glyph]) -> [Glyph] {
+  glyphs[..start_of_last_run(glyphs, is_decoration)]
+}
+
+// Returns the word that `glyphs` ends with: a run of Hangul, or a run of letters and digits. An
+// ornament between letters doesn't split them, or Ke$ha would be read as if it were "ha".
+pub fn last_word(glyphs: [Glyph]) -> [Glyph] {
+  if glyphs.last() is some(last) and is_syllable(last) {
+    return glyphs[start_of_last_run(glyphs, is_syllable)..]
+  }
+
+  run = glyphs[start_of_last_run(glyphs, glyph => glyph.kind is :letter | :digit | :ornament)..]
+  run[(run.find_where(glyph => not is_decoration(glyph)) else run.size)..]
+}
+
+pub fn split(glyphs: [Glyph]) -> List<[Glyph]> {
+  var words = List<[Glyph]>(), rest = without_trailing_decorations(glyphs)
+  while not rest.is_empty() {
+    word = last_word(rest)
+    words.push(word)
+    rest = without_trailing_decorations(rest[..rest.size - word.size])
+  }
+
+  words.reverse()
+  words
+}
