@@ -1,0 +1,21 @@
+// Tables that several modules' tests share.
+import ./glyphs { Glyphs }
+import ./sounds { Reading, Tables }
+
+// Reads entries such as "1=일 2=이".
+pub fn entries(text: Str) -> Map<Text, Reading> {
+  var entries = Map<Text, Reading>()
+  for entry in text.words() {
+    (written, some(hangul)) = entry.cut('=') else panic("an entry has an =")
+    entries[written] = Reading.of_hangul(Glyphs.of(hangul)) else panic("a reading is Hangul")
+  }
+
+  entries
+}
+
+pub fn tables() -> Tables {
+  Tables {
+    digits: entries("0=공 1=일 2=이 3=삼 4=사 5=오 6=육 7=칠 8=팔 9=구 10=십 1000=천 1004=천사"),
+    words: entries("luna=루나 moon=문 angel=엔젤 me=미 s=에스 2ne1=투애니원 ㅋㅋ=크크"),
+  }
+}

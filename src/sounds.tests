@@ -1,0 +1,51 @@
+import ./glyphs { Glyphs }
+import ./samples
+
+fn sound(name: Str) -> FinalSound { samples.tables().final_sound(Glyphs.of(name)) }
+fn speech(name: Str) -> Speech { samples.tables().speech(Glyphs.of(name)) }
+
+test "Hangul needs no table" {
+  expect sound(each("민지", "Zxq공주", "7호")) == :known(:vowel)
+  expect sound("하늘") == :known(:rieul)
+  expect sound(each("민준", "통닭")) == :known(:consonant)
+}
+
+test "a foreign word ends as its reading does" {
+  expect sound(each("Luna", "ＬＵＮＡ", "공주luna", "Zxq_Luna", "민준ㅋㅋ")) == :known(:vowel)
+  expect sound("Angel") == :known(:rieul)
+  expect sound(each("Moon", "2NE1")) == :known(:consonant)
+}
+
+test "a number ends as its reading does" {
+  expect sound(each("민준2", "1004", "Zxq99", "Moon-5")) == :known(:vowel)
+  expect sound(each("민지7", "007", "Luna1")) == :known(:rieul)
+  expect sound(each("민지3", "20", "2000", "1990")) == :known(:consonant)
+}
+
+test "part of a word is never taken for the word" {
+  name = each("rhyme", "tom's", "l.u.n.a.s", "5s", "darkmoon", "ㅋㅋㅋ", "1,000", "3.10", "100%")
+  expect sound(name) == :unlisted(name)
+}
+
+test "an unknown end isn't skipped for the Hangul before it" {
+  end = each("zxq", "ㅠㅠ", "星", "②", "ⓛⓞⓥⓔ", "୨୧", "300")
+  expect sound("민지{end}♡") == :unlisted(end)
+}
+
+expect sound(each("", "  ", "♡♡♡", "\u{3164}")) == :silent
+expect Tables {}.final_sound(Glyphs.of("민지7")) == :unlisted("7")
+
+test "trailing decorations change nothing" {
+  name = each("민지", "하늘", "Moon", "Luna7", "20", "Zxq", "")
+  decoration =
+    each("♡", "~!!", " ★ ", "_", "™", "🩷", "❤️", "1️⃣", "(^^)", ".", "\u{200b}", "\u{3164}")
+  expect sound(name + decoration) == sound(name)
+}
+
+test "the cue gives the reading that the particle was chosen for" {
+  expect speech("★민지 팬★") == Speech { syllables: 3, cue: none }
+  expect speech("Luna7♡") == Speech { syllables: 3, cue: "루나 칠" }
+  expect speech("민지2000") == Speech { syllables: 4, cue: "민지 이천" }
+  expect speech("0412 1004 10") == Speech { syllables: 7, cue: "공사일이 천사 십" }
+  expect speech("Z.x.q_Moon") == Speech { syllables: 4, cue: "z.x.q 문" }
+}
