@@ -3,18 +3,21 @@ import ./glyphs { Glyph }
 import ./particles { Ending }
 import ./words { is_decoration, is_digit, is_syllable, text_of, without_trailing_decorations }
 
-// How a word is read, in Hangul.
-pub data Reading { text: Text, syllables: Size, ending: Ending }
+// How a word is read. The text has nothing but Hangul syllables.
+pub data Reading { text: Text, ending: Ending }
 
 // Returns none unless the glyphs are Hangul syllables, with or without gaps between them.
 pub fn Reading.of_hangul(glyphs: [Glyph]) -> Reading? {
   :syllable(ending) = (try glyphs.last()).kind else return none
   if not glyphs.all(glyph => is_syllable(glyph) or glyph.kind is :gap) { return none }
-  Reading { text: text_of(glyphs), syllables: glyphs.count(is_syllable), ending }
+  Reading { text: text_of(glyphs.filter(is_syllable)), ending }
 }
 
-fn Reading.followed_by(self, next: Reading) -> Reading {
-  Reading { text: @text + next.text, syllables: @syllables + next.syllables, ending: next.ending }
+pub fn Reading.syllables(self) -> Size { @text.char_count() }
+
+fn Reading.append(edit self, next: Reading) {
+  @text.add(next.text)
+  @ending = next.ending
 }
 
 pub data Tables { digits: Map<Text, Reading> = Map(), words: Map<Text, Reading> = Map() }
@@ -22,20 +25,19 @@ pub data Tables { digits: Map<Text, Reading> = Map(), words: Map<Text, Reading> 
 // A number that has its own entry is read that way. A round one, such as 2000, is its first digit
 // and then the entry for 1000. Any other is read a digit at a time.
 fn Tables.read_number(self, digits: [Glyph]) -> Reading? {
+  claim if result is some(number) {
+    any _, entry in @digits { entry.ending == number.ending }
+  }
+
   if @digits.get(text_of(digits)) is some(listed) { return listed }
 
   first = try digits.first()
   rest = digits[1..]
   var reading = copy try @digits.get(first.text)
   if first.text != "0" and rest.all(digit => digit.text == "0") {
-    return reading.followed_by(try @digits.get("1{text_of(rest)}"))
-  }
-
-  for digit in rest {
-    next = try @digits.get(digit.text)
-    reading.text.add(next.text)
-    reading.syllables += next.syllables
-    reading.ending = next.ending
+    reading.append(try @digits.get("1{text_of(rest)}"))
+  } else {
+    for digit in rest { reading.append(try @digits.get(digit.text)) }
   }
 
   reading
@@ -71,6 +73,21 @@ pub type FinalSound =
   | silent          // There's nothing but decorations.
 
 pub fn Tables.final_sound(self, glyphs: [Glyph]) -> FinalSound {
+  claim never panics
+  claim (result is :silent) == glyphs.all(is_decoration)
+
+  // **Never guessed.** The sound comes from the name's last syllable, or else from a table.
+  claim if without_trailing_decorations(glyphs).last() is some(last) {
+    word = text_of(words.last_word(without_trailing_decorations(glyphs)))
+    if last.kind is :syllable(ending) {
+      result == :known(ending)
+    } else if @words.get(word) is some(reading) {
+      result == :known(reading.ending)
+    } else if result is :known(ending) {
+      last.kind is :digit and any _, reading in @digits { reading.ending == ending }
+    }
+  }
+
   name = without_trailing_decorations(glyphs)
   if name.is_empty() { return :silent }
 
@@ -79,6 +96,13 @@ pub fn Tables.final_sound(self, glyphs: [Glyph]) -> FinalSound {
     :hangul(reading) | :listed(reading) => :known(reading.ending)
     :unknown(word) => :unlisted(text_of(word))
   }
+}
+
+// **Trailing decorations never change the final sound,** nor whether it's known.
+pub proof fn decorations_change_nothing(tables: Tables, name: [Glyph], decorated: [Glyph]) {
+  require name.size <= decorated.size and decorated[..name.size] == name
+  require every at in name.size..decorated.size { decorated[at].kind is :gap | :ornament }
+  claim tables.final_sound(decorated) == tables.final_sound(name)
 }
 
 // `cue` tells the performer how to read the text. It's none if the tables had nothing to add.
@@ -90,7 +114,7 @@ pub fn Tables.speech(self, glyphs: [Glyph]) -> Speech {
   for part in parts {
     match part {
       :hangul(reading) | :listed(reading) => {
-        syllables += reading.syllables
+        syllables += reading.syllables()
         spoken.push(reading.text)
       }
       :unknown(word) => {

@@ -14,6 +14,10 @@ pub fn start_of_last_run(glyphs: [Glyph], matches: fn(Glyph) -> Bool) -> Size {
 }
 
 pub fn without_trailing_decorations(glyphs: [Glyph]) -> [Glyph] {
+  claim result.size <= glyphs.size and result == glyphs[..result.size]
+  claim every at in result.size..glyphs.size { glyphs[at].kind is :gap | :ornament }
+  claim if result.last() is some(last) { last.kind is not :gap | :ornament }
+
   glyphs[..start_of_last_run(glyphs, is_decoration)]
 }
 
