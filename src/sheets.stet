@@ -1,0 +1,31 @@
+// Reads the agency's CSV files, keeping each row's line number for messages.
+import csv
+import system
+
+pub data Mistake { line: Int, message: Text }
+
+pub Mistake is Shown {
+  fn text(self) -> LogLine { "line {@line}: {system.unquoted_line(@message)}" }
+}
+
+pub fn rows<T: csv.Csv + Owned>(text: Str, optional: [Str] = []) -> List<(Int, T)> {
+  var reader = csv.named_reader(text, ','), rows = List<(Int, T)>()
+
+  // Otherwise a list that lacks its header, and has one row, would be taken for an empty list.
+  for column in csv.column_names<T>() {
+    if not optional.has(column) and not reader.names.has(column) {
+      fail Mistake { line: 1, message: "the header has no column named {column}" }
+    }
+  }
+
+  while reader.next() {
+    rows.push((reader.line, reader.decode<T>(csv.RecordOptions { allow_missing: optional })))
+  }
+
+  rows
+}
+
+// Says whether the text would stay on one line of the script, and not control a terminal.
+pub fn is_one_line(text: Str) -> Bool {
+  not text.chars.any(char => char is '\0'..='\x1f' | '\x7f'..='\u{9f}' | '\u{2028}' | '\u{2029}')
+}

@@ -1,0 +1,47 @@
+// Reads the agency's pronunciation tables.
+import csv
+import unicode
+import ./glyphs { Glyph, Glyphs }
+import ./sheets { Mistake }
+import ./sounds { Reading }
+import ./words
+
+pub table Kind | rule: Str {
+  digits       | "must be a number, with nothing but digits"
+  words        | "must be one foreign word, with no Hangul, spaces or decorations around it"
+}
+
+data Row { written: Text, reading: Text }
+Row is csv.Csv
+
+pub fn parse_reading(text: Str, line: Int) -> Reading {
+  Reading.of_hangul(Glyphs.of(unicode.trim(text)))
+    else fail Mistake { line, message: "a reading must be whole Hangul syllables" }
+}
+
+// An entry that no name could match is a mistake, which would otherwise go unnoticed.
+fn Kind.accepts(self, key: [Glyph]) -> Bool {
+  if key.is_empty() { return false }
+  is_number = key.all(words.is_digit)
+  match self {
+    :digits => is_number
+    :words => not is_number and not key.any(words.is_syllable) and words.split(key) == [key]
+  }
+}
+
+pub fn parse(kind: Kind, text: Str) -> Map<Text, Reading> {
+  var entries = Map<Text, Reading>()
+  for (line, row) in sheets.rows<Row>(text) {
+    key = Glyphs.of(unicode.trim(row.written))
+    if not kind.accepts(key) {
+      fail Mistake { line, message: "\"{row.written}\" {kind.rule}" }
+    }
+
+    reading = parse_reading(row.reading, line)
+    if entries.get_or_insert(words.text_of(key), reading) != reading {
+      fail Mistake { line, message: "\"{row.written}\" already has a different reading" }
+    }
+  }
+
+  entries
+}
