@@ -1,0 +1,53 @@
+fn parse_rows(rows: Str) -> List<Fan> {
+  choices = templates.parse("kind,template\n,A\{name}\n,B\{name}\ngift,G\{name}\n")
+  parse("id,nickname,kind,reading\n{rows}", choices)
+}
+
+fn nicknames(rows: Str) -> List<Text> { parse_rows(rows).map(fan => fan.nickname) }
+
+test "a nickname is kept as it was submitted" {
+  expect nicknames("1, ＬＵＮＡ ,,\n2,\"a,\"\"b\"\"\",,\n3,\u{1100}\u{1161},,\n4,,,\n")
+    == [" ＬＵＮＡ ", `a,"b"`, "\u{1100}\u{1161}", ""]
+}
+
+test "fans of a kind take its templates in turn" {
+  fans = parse_rows("1,가,,\n2,나,gift,\n3,다,,\n4,라,,\n5,마,gift,\n")
+  expect fans.map(fan => fan.template.before) == ["A", "G", "B", "A", "G"]
+}
+
+test "a fan who's listed twice is one fan, and two who share a nickname are two" {
+  expect nicknames("1,민지,,\n2,하늘,,\n 1,민지,,\n3,민지,,\n") == ["민지", "하늘", "민지"]
+}
+
+test "a reading on any of a fan's rows is theirs" {
+  fans = parse_rows(
+    each("1,Zxq,,직스\n1,Zxq,,\n", "1,Zxq,,\n1,Zxq,,직스\n", "1,Zxq,,직스\n1,Zxq,,직스\n")
+  )
+  expect fans.map(fan => fan.reading) == [Reading { text: "직스", ending: :vowel }]
+}
+
+test "a fan's rows have to agree" {
+  expect parse_rows(
+    "1,Zxq,,직스\n{each("1,zxq,,", "1,Zxq,gift,직스", "1,Zxq,,작스")}\n"
+  ) fails Mistake { line: 3, message: "fan 1 is on line 2 with different details" }
+  expect parse_rows("1,Zxq,,\n1,Zxq2,,직스\n") fails Mistake { line: 3, .. }
+}
+
+expect parse_rows(" ,민지,,\n") fails Mistake { line: 2, message: "the fan has no id" }
+
+expect parse_rows("1,민지,vip,\n") fails Mistake {
+  line: 2,
+  message: `there's no template for the kind "vip"`,
+}
+
+expect parse_rows("1,Zxq,,zix\n") fails Mistake {
+  line: 2,
+  message: "a reading must be whole Hangul syllables",
+}
+
+test "a nickname can't add a line to the script, or control a terminal" {
+  expect parse_rows("1,\"민지{each("\n", "\r\n", "\u{2028}", "\x1b[2J")}하늘\",,\n") fails Mistake {
+    line: 2,
+    ..,
+  }
+}
