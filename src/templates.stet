@@ -14,6 +14,13 @@ pub fn Template.particle_after(self, ending: Ending) -> Str {
 }
 
 pub fn Template.fill(self, nickname: Str, ending: Ending) -> Text {
+  // The nickname is copied exactly, and its particle comes straight after it.
+  claim result.bytes
+    == @before.bytes
+      + nickname.bytes
+      + (if @particle is some(particle) { particle.after(ending).bytes } else { [] })
+      + @after.bytes
+
   "{@before}{nickname}{@particle_after(ending)}{@after}"
 }
 

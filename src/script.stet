@@ -1,0 +1,54 @@
+// Gives each fan a line in the script, or a query if the end of their name can't be read.
+import ./fans { Fan }
+import ./particles { Ending }
+import ./sounds { FinalSound, Speech, Tables }
+
+pub data Line { fan: Fan, text: Text, cue: Text?, syllables: Size }
+
+// `unlisted` is the word that the tables lack. It's none if the name has only decorations.
+pub data Query { fan: Fan, unlisted: Text? }
+
+pub data Script { lines: List<Line>, queries: List<Query> }
+
+fn final_sound(fan: Fan, tables: Tables) -> FinalSound {
+  if fan.reading is some(given) { :known(given.ending) } else { tables.final_sound(fan.glyphs) }
+}
+
+fn name_speech(fan: Fan, tables: Tables) -> Speech {
+  given = fan.reading else return tables.speech(fan.glyphs)
+  Speech { syllables: given.syllables(), cue: given.text }
+}
+
+fn line_for(fan: Fan, ending: Ending, tables: Tables) -> Line {
+  name = name_speech(fan, tables)
+  syllables = name.syllables
+    + fan.template.particle_after(ending).char_count()
+    + tables.speech(fan.template.glyphs).syllables
+  Line { fan, text: fan.template.fill(fan.nickname, ending), cue: name.cue, syllables }
+}
+
+pub fn fill(fans: [Fan], tables: Tables) -> Script {
+  // **Each fan appears exactly once,** in the order of the list: in the script if their name's
+  // final sound is known, and otherwise in the queries.
+  claim result.lines.map(line => line.fan)
+    == fans.filter(fan => final_sound(fan, tables) is :known(_))
+  claim result.queries.map(query => query.fan)
+    == fans.filter(fan => final_sound(fan, tables) is not :known(_))
+
+  // A line is the fan's template, filled with their own nickname and its final sound.
+  claim every line in result.lines {
+    final_sound(line.fan, tables) is :known(ending)
+      and line.text == line.fan.template.fill(line.fan.nickname, ending)
+  }
+
+  var lines = List<Line>(), queries = List<Query>()
+  for fan in fans {
+    match final_sound(fan, tables) {
+      :known(ending) => lines.push(line_for(fan, ending, tables))
+      :unlisted(word) => queries.push(Query { fan, unlisted: word })
+      :silent => queries.push(Query { fan, unlisted: none })
+    }
+  }
+
+  Script { lines, queries }
+}
