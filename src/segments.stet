@@ -30,6 +30,7 @@ pub fn pack(lines: [Line], pace: Pace, limit_ms: Int) -> List<Segment> {
   var segments = List<Segment>()
   for at, line in lines {
     invariant segments.flat_map(segment => segment.lines) == lines[..at]
+
     ms = pace.ms_for(line)
     if edit segments.last() is some(open) and open.ms + ms <= limit_ms {
       open.lines.push(line)
