@@ -7,7 +7,7 @@ from stet import Ending, Glyph, Kind
 FINAL_RIEUL = "\N{HANGUL JONGSEONG RIEUL}"
 
 # Keycaps such as 1️⃣, and the few other emoji that Unicode builds on a digit or a letter.
-LETTERED_EMOJI = re.compile("[0-9]\ufe0f?\u20e3|[\u2139\u24c2\U0001f170\U0001f171\U0001f17e\U0001f17f]\ufe0f")
+LETTERED_EMOJI = re.compile("[0-9]\ufe0f?\u20e3|[\u2139\u24c2\u3297\u3299\U0001f170\U0001f171\U0001f17e\U0001f17f]\ufe0f")
 
 # The Hangul fillers look blank, though Unicode calls them letters.
 GAP = re.compile(r"[\s_\uff3f\u115f\u1160\u3164\uffa0]")

@@ -1,5 +1,7 @@
 // These tests call the real Python.
 
+import unicode
+
 fn kinds(text: Str) -> List<Kind> { Glyphs.of(text).map(glyph => glyph.kind) }
 fn plain(text: Str) -> Text { Glyphs.of(text).map(glyph => glyph.text).join("") }
 
@@ -45,3 +47,18 @@ expect plain("l\u{332}u\u{200b}n\u{336}a\u{fe0f}") == "luna"
 expect plain("Rose\u{301}") == "rosé"
 expect plain("कमी") == "कमी" and plain("지\u{940}") == "지"
 expect plain("ㅇㅠ") == "ㅇㅠ"
+
+// Stet's own Unicode tables are a second opinion, and are newer than Python's.
+test "every emoji is an ornament" {
+  ranges = unicode.property_ranges("Emoji") else panic("that's a property")
+  for range in ranges.chunks(2) {
+    for code in max(range[0], 0x80)..=range[1] {
+      emoji = Char.of(u32(code)) else panic("an emoji is a character")
+      expect kinds("{emoji}\u{fe0f}") == [:ornament]
+    }
+  }
+}
+
+test "any text can be read, and a heart after it is one more ornament" (text: Text) {
+  expect Glyphs.of("{text}♡") == Glyphs.of(text) + [Glyph { kind: :ornament, text: "♡" }]
+}

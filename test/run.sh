@@ -1,0 +1,43 @@
+#!/bin/sh
+# Runs the built program, $PROGRAM, with its Python, on far more fans than a stream has.
+set -eu
+
+printf 'template\n{name:아/야} 고마워\n' > templates.csv
+printf 'written,reading\n7,칠\n' > digits.csv
+printf 'written,reading\nluna,루나\n' > words.csv
+
+thanks() { "$PROGRAM" fans.csv --templates templates.csv --digits digits.csv --words words.csv; }
+
+awk 'BEGIN {
+  print "id,nickname"
+  for (n = 0; n < 10000; n++) {
+    print "a" n "," n "호팬♡"
+    print "b" n "," n " Luna"
+    print "c" n "," n "팬7~"
+    print "d" n "," n " Zxq"
+  }
+}' > fans.csv
+thanks > out
+
+awk 'BEGIN {
+  for (n = 0; n < 10000; n++) {
+    print n "호팬♡아 고마워"
+    print n " Luna야 고마워"
+    print n "팬7~아 고마워"
+  }
+  for (n = 0; n < 10000; n++) print "d" n ": " n " Zxq"
+}' > expected
+sed -n 's/  \[.*//; s/^  //p' out | cmp - expected
+grep -qx 'Names needing a pronunciation: 10000' out
+awk '/^Segment/ && substr($5, 2) + 0 > 60 { exit 1 }' out
+
+# One enormous nickname, of many words and many decorations, still gets its particle.
+awk 'BEGIN {
+  printf "id,nickname\n1,"
+  for (n = 0; n < 50000; n++) printf "a7별"
+  for (n = 0; n < 50000; n++) printf "♡"
+  print ""
+}' > fans.csv
+thanks > out
+grep -q '♡아 고마워' out
+grep -q 'over the limit' out
