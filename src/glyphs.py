@@ -12,8 +12,9 @@ LETTERED_EMOJI = re.compile("[0-9]\ufe0f?\u20e3|[\u2139\u24c2\u3297\u3299\U0001f
 # The Hangul fillers look blank, though Unicode calls them letters.
 GAP = re.compile(r"[\s_\uff3f\u115f\u1160\u3164\uffa0]")
 
-# Symbols that a reader would say: percentages, units, and letters in circles, brackets or squares.
-SPOKEN_SYMBOL = re.compile("[%％‰℃℉\u249c-\u24e9\u3200-\u327e\u3280-\u33ff\U0001f110-\U0001f189]")
+# Symbols that a reader would say: percentages, units, letters in circles, brackets or squares, and
+# radicals, which look just like hanja.
+SPOKEN_SYMBOL = re.compile("[%％‰℃℉\u249c-\u24e9\u2e80-\u2fd5\u3200-\u327e\u3280-\u33ff\U0001f110-\U0001f189]")
 
 # Marks that belong to no alphabet, such as underlines and variation selectors.
 GENERIC_MARK = re.compile(

@@ -33,8 +33,9 @@ test "symbols and emoji are ornaments" {
 }
 
 test "whatever may be read out is a letter" {
-  expect kinds(each("a", "星", "ー", "ㅋ", "②", "Ⅱ", "²", "ⓐ", "㉮", "%", "㎏", "୧", "\u{e000}"))
-    == [:letter]
+  expect kinds(
+    each("a", "星", "\u{2f49}", "ー", "ㅋ", "②", "Ⅱ", "²", "ⓐ", "㉮", "%", "㎏", "୧", "\u{e000}")
+  ) == [:letter]
 }
 
 test "blanks are gaps" {
