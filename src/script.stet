@@ -11,6 +11,9 @@ pub data Query { fan: Fan, unlisted: Text? }
 pub data Script { lines: List<Line>, queries: List<Query> }
 
 fn final_sound(fan: Fan, tables: Tables) -> FinalSound {
+  claim if fan.reading is none { result == tables.final_sound(fan.glyphs) }
+  claim if fan.reading is some(given) { result == :known(given.ending) }
+
   if fan.reading is some(given) { :known(given.ending) } else { tables.final_sound(fan.glyphs) }
 }
 
