@@ -17,3 +17,22 @@ The spec doesn't settle these. Each says what the program does for now.
 4. Decorations at the end of a name never change its particle.
 5. A name whose final sound is unknown is queried, and never given a guessed one.
 6. A segment never runs over its time, unless it's a single line that's too long for any segment.
+
+## Other rules
+- Decorations are spaces, punctuation, symbols, emoji (keycaps such as 1️⃣ too), underlines and invisible
+  characters. Symbols that may be spoken, such as %, ②, ⓐ, Ⅱ and ㎏, count as words.
+- The particle is written after the whole nickname, decorations included.
+- A name whose final sound is unknown is queried even if its template has no particle. So is an empty one.
+- A foreign word is looked up whole, ignoring case, width and font. Only spaces, underscores and Hangul
+  end a word, so Ke$ha, DarkMoon and Dark★Moon each need their own entry.
+- A word with no entry that ends in a number, such as Luna7, ends as that number does.
+- A number is read by its own entry if it has one. Otherwise a digit followed by zeros, such as 2000, is
+  that digit and the entry for 1000, and any other number is read a digit at a time.
+- A number with punctuation in it, such as 1,000 or 3.10, needs an entry in the words table.
+- For timing, each letter of a word that no table has counts as one syllable.
+- A line that's too long for any segment has one to itself, which is marked "over the limit".
+- Rows with the same id are one fan, and must agree, though only one of them need have the reading.
+- A queried fan still takes a turn at the templates, so answering a query changes nobody else's line.
+- A mistake in any file stops the run before anything is printed. Mistakes include two readings for one
+  entry, an entry that no name could match, a kind with no template, a particle typed in only one form
+  straight after `{name}`, and a line break or control character in a nickname.
