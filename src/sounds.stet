@@ -22,12 +22,27 @@ fn Reading.append(edit self, next: Reading) {
 
 pub data Tables { digits: Map<Text, Reading> = Map(), words: Map<Text, Reading> = Map() }
 
-// A number that has its own entry is read that way. A round one, such as 2000, is its first digit
-// and then the entry for 1000. Any other is read a digit at a time.
-fn Tables.read_number(self, digits: [Glyph]) -> Reading? {
-  claim if result is some(number) {
-    any _, entry in @digits { entry.ending == number.ending }
+// The entries that a number is read by, in order. One that has its own entry is read that way. A
+// round one, such as 2000, is its first digit and then the entry for 1000. Any other is read a
+// digit at a time.
+spec fn Tables.entries_for(self, number: [Glyph]) -> [Reading?] {
+  if number.is_empty() or @digits.has(text_of(number)) { return [@digits.get(text_of(number))] }
+  if number[0].text != "0" and every at in 1..number.size { number[at].text == "0" } {
+    return [@digits.get(number[0].text), @digits.get("1{text_of(number[1..])}")]
   }
+
+  number.map(digit => @digits.get(digit.text))
+}
+
+// A number can be read just when the table has all of its entries, and it ends as the last one
+// does.
+spec fn Tables.number_ending(self, number: [Glyph]) -> Ending? {
+  entries = @entries_for(number)
+  if entries.has(none) { none } else { entries[entries.size - 1]?.ending }
+}
+
+fn Tables.read_number(self, digits: [Glyph]) -> Reading? {
+  claim result?.ending == @number_ending(digits)
 
   if @digits.get(text_of(digits)) is some(listed) { return listed }
 
@@ -41,6 +56,14 @@ fn Tables.read_number(self, digits: [Glyph]) -> Reading? {
   }
 
   reading
+}
+
+// The digits that a word ends with, unless decorations join them to other digits, as in 3.10.
+spec fn final_number(word: [Glyph]) -> [Glyph]? {
+  start = (word.find_last_where(glyph => glyph.kind is not :digit) else -1) + 1
+  previous = word[..start].find_last_where(glyph => glyph.kind is not :gap | :ornament)
+  if start == word.size or (previous is some(at) and word[at].kind is :digit) { return none }
+  word[start..]
 }
 
 type Part = hangul(Reading) | listed(Reading) | unknown([Glyph])
@@ -78,13 +101,19 @@ pub fn Tables.final_sound(self, glyphs: [Glyph]) -> FinalSound {
 
   // **Never guessed.** The sound comes from the name's last syllable, or else from a table.
   claim if without_trailing_decorations(glyphs).last() is some(last) {
-    word = text_of(words.last_word(without_trailing_decorations(glyphs)))
+    word = words.last_word(without_trailing_decorations(glyphs))
     if last.kind is :syllable(ending) {
       result == :known(ending)
-    } else if @words.get(word) is some(reading) {
+    } else if @words.get(text_of(word)) is some(reading) {
       result == :known(reading.ending)
-    } else if result is :known(ending) {
-      last.kind is :digit and any _, reading in @digits { reading.ending == ending }
+    } else if final_number(word) is some(number) {
+      if @number_ending(number) is some(ending) {
+        result == :known(ending)
+      } else {
+        result is :unlisted(missing) and missing == text_of(number)
+      }
+    } else {
+      result is :unlisted(missing) and missing == text_of(word)
     }
   }
 
@@ -96,6 +125,20 @@ pub fn Tables.final_sound(self, glyphs: [Glyph]) -> FinalSound {
     :hangul(reading) | :listed(reading) => :known(reading.ending)
     :unknown(word) => :unlisted(text_of(word))
   }
+}
+
+// Whatever else the tables hold, a Hangul name followed by a number such as 0412 isn't queried if
+// its digits are listed, and takes no other digit's particle than the last one's.
+pub proof fn last_digit_decides(tables: Tables, name: [Glyph], start: Size) {
+  require 0 < start < name.size and name[start - 1].kind is :syllable(_)
+  require every at in start..name.size {
+    name[at].kind is :digit and tables.digits.has(name[at].text)
+  }
+
+  require name[name.size - 1].text != "0"
+  require not tables.words.has(text_of(name[start..]))
+    and not tables.digits.has(text_of(name[start..]))
+  claim tables.final_sound(name) == :known(tables.digits[name[name.size - 1].text].ending)
 }
 
 // **Trailing decorations never change the final sound,** nor whether it's known.

@@ -22,6 +22,25 @@ test "a number ends as its reading does" {
   expect sound(each("민지3", "20", "2000", "1990")) == :known(:consonant)
 }
 
+test "a number needs just the entries that it's read by" {
+  tables = Tables { digits: samples.entries("0=제로 2=이 7=칠 100=백 52=오이") }
+  (number, expected) = each(
+    ("2", FinalSound.known(:vowel)),
+    ("27", :known(:rieul)),
+    ("52", :known(:vowel)),
+    ("100", :known(:consonant)),
+    ("700", :known(:consonant)),
+    ("270", :known(:vowel)),
+    ("000", :known(:vowel)),
+    ("57", :unlisted("57")),
+    ("75", :unlisted("75")),
+    ("257", :unlisted("257")),
+    ("500", :unlisted("500")),
+    ("70", :unlisted("70")),
+  )
+  expect tables.final_sound(Glyphs.of("{each("", "민지", "Zxq", "Zxq-")}{number}")) == expected
+}
+
 test "part of a word is never taken for the word" {
   name = each("rhyme", "tom's", "l.u.n.a.s", "5s", "darkmoon", "ㅋㅋㅋ", "1,000", "3.10", "100%")
   expect sound(name) == :unlisted(name)

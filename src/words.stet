@@ -5,7 +5,11 @@ pub fn is_decoration(glyph: Glyph) -> Bool { glyph.kind is :gap | :ornament }
 pub fn is_syllable(glyph: Glyph) -> Bool { glyph.kind is :syllable(_) }
 pub fn is_digit(glyph: Glyph) -> Bool { glyph.kind is :digit }
 
-pub fn text_of(glyphs: [Glyph]) -> Text { glyphs.map(glyph => glyph.text).join("") }
+pub fn text_of(glyphs: [Glyph]) -> Text {
+  claim result.bytes == glyphs.flat_map(glyph => glyph.text.bytes)
+
+  glyphs.map(glyph => glyph.text).join("")
+}
 
 // Returns where the run of matching glyphs at the end begins.
 pub fn start_of_last_run(glyphs: [Glyph], matches: fn(Glyph) -> Bool) -> Size {
@@ -24,6 +28,25 @@ pub fn without_trailing_decorations(glyphs: [Glyph]) -> [Glyph] {
 // Returns the word that `glyphs` ends with: a run of Hangul, or a run of letters and digits. An
 // ornament between letters doesn't split them, or Ke$ha would be read as if it were "ha".
 pub fn last_word(glyphs: [Glyph]) -> [Glyph] {
+  claim result.size <= glyphs.size and result == glyphs[glyphs.size - result.size..]
+  claim if glyphs.last() is some(last) and last.kind is :syllable(_) {
+    result.size > 0 and every glyph in result { glyph.kind is :syllable(_) }
+  }
+
+  // **A foreign word is never cut short.** Any letter or digit before it is on the other side of a
+  // gap or a Hangul syllable.
+  claim if glyphs.last() is some(last) and last.kind is :letter | :digit {
+    start = glyphs.size - result.size
+    result.size > 0
+      and result[0].kind is :letter | :digit
+      and (every glyph in result { glyph.kind is :letter | :digit | :ornament })
+      and every at in 0..start {
+        if glyphs[at].kind is :letter | :digit {
+          any between in at..start { glyphs[between].kind is :gap | :syllable(_) }
+        }
+      }
+  }
+
   if glyphs.last() is some(last) and is_syllable(last) {
     return glyphs[start_of_last_run(glyphs, is_syllable)..]
   }
