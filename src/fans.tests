@@ -23,7 +23,8 @@ test "a reading on any of a fan's rows is theirs" {
   fans = parse_rows(
     each("1,Zxq,,직스\n1,Zxq,,\n", "1,Zxq,,\n1,Zxq,,직스\n", "1,Zxq,,직스\n1,Zxq,,직스\n")
   )
-  expect fans.map(fan => fan.reading) == [Reading { text: "직스", ending: :vowel }]
+  expect fans.map(fan => fan.reading?.text) == ["직스"]
+  expect fans.map(fan => fan.reading?.ending) == [:vowel]
 }
 
 test "a fan's rows have to agree" {

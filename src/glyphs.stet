@@ -1,4 +1,5 @@
 // Asks Python's unicodedata what each character of a text is. glyphs.py answers the port.
+import ./hangul
 import ./particles { Ending }
 
 pub type Kind =
@@ -10,6 +11,8 @@ pub type Kind =
 
 // `text` is in the form that tables are searched by: composed, in lower case and in a plain font.
 pub data Glyph { kind: Kind, text: Text }
+  // Nothing is proved about Python, so this is checked for each glyph that it returns.
+  where hangul.ending_of(text) == if kind is :syllable(ending) { ending } else { none }
 
 pub port Glyphs {
   // Invisible characters, and marks such as underlines, have no glyph.

@@ -1,13 +1,21 @@
 // Works out how a text is read aloud, from its Hangul and the agency's tables.
 import ./glyphs { Glyph }
+import ./hangul
 import ./particles { Ending }
 import ./words { is_decoration, is_digit, is_syllable, text_of, without_trailing_decorations }
 
 // How a word is read. The text has nothing but Hangul syllables.
-pub data Reading { text: Text, ending: Ending }
+pub type Reading { pub readonly text: Text, pub readonly ending: Ending }
+  // **A reading ends as its own last syllable does.**
+  claim hangul.ends_in(@text, @ending)
 
 // Returns none unless the glyphs are Hangul syllables, with or without gaps between them.
 pub fn Reading.of_hangul(glyphs: [Glyph]) -> Reading? {
+  claim (result is not none)
+    == (glyphs.last()?.kind is some(:syllable(_))
+      and every glyph in glyphs { glyph.kind is :syllable(_) | :gap })
+  claim if result is some(reading) { reading.text == text_of(glyphs.filter(is_syllable)) }
+
   :syllable(ending) = (try glyphs.last()).kind else return none
   if not glyphs.all(glyph => is_syllable(glyph) or glyph.kind is :gap) { return none }
   Reading { text: text_of(glyphs.filter(is_syllable)), ending }
@@ -75,6 +83,22 @@ fn Tables.look_up(self, word: [Glyph]) -> Part {
 // Returns the word as one part, or as two if it's a name followed by a number, such as Luna7.
 // Letters are only looked up as a whole word, since the end of "Rhyme" doesn't sound like "me".
 fn Tables.read_word(self, word: [Glyph]) -> List<Part> {
+  claim result.size > 0
+  claim if word.last() is some(last) and last.kind is :letter | :digit {
+    part = result[result.size - 1]
+    if @words.get(text_of(word)) is some(reading) {
+      part == :listed(reading)
+    } else if final_number(word) is some(number) {
+      if @read_number(number) is some(reading) {
+        part == :listed(reading)
+      } else {
+        part == :unknown(number)
+      }
+    } else {
+      part == :unknown(word)
+    }
+  }
+
   if Reading.of_hangul(word) is some(reading) { return [:hangul(reading)] }
 
   whole = @look_up(word)
@@ -86,6 +110,7 @@ fn Tables.read_word(self, word: [Glyph]) -> List<Part> {
   if stem.last() is some(last) and is_digit(last) { return [whole] }
 
   digits = word[number_start..]
+  prove final_number(word) == digits
   number: Part = if @read_number(digits) is some(read) { :listed(read) } else { :unknown(digits) }
   if stem.is_empty() { [number] } else { [@look_up(stem), number] }
 }
@@ -139,6 +164,14 @@ pub proof fn last_digit_decides(tables: Tables, name: [Glyph], start: Size) {
   require not tables.words.has(text_of(name[start..]))
     and not tables.digits.has(text_of(name[start..]))
   claim tables.final_sound(name) == :known(tables.digits[name[name.size - 1].text].ending)
+
+  number = name[start..]
+  prove without_trailing_decorations(name) == name
+  prove words.last_word(name).size == number.size
+  prove words.last_word(name) == number
+  prove final_number(number) == number
+  prove tables.entries_for(number) == number.map(digit => tables.digits.get(digit.text))
+  prove tables.number_ending(number) == tables.digits[name[name.size - 1].text].ending
 }
 
 // **Trailing decorations never change the final sound,** nor whether it's known.
