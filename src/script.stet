@@ -1,7 +1,9 @@
 // Gives each fan a line in the script, or a query if the end of their name can't be read.
 import ./fans { Fan }
+import ./hangul
 import ./particles { Ending }
 import ./sounds { FinalSound, Speech, Tables }
+import ./words { without_trailing_decorations }
 
 pub data Line { fan: Fan, text: Text, cue: Text?, syllables: Size }
 
@@ -22,7 +24,17 @@ fn name_speech(fan: Fan, tables: Tables) -> Speech {
   Speech { syllables: given.syllables(), cue: given.text }
 }
 
+// The last thing that the performer says for the name, from the cue or else from the name itself,
+// is a Hangul syllable with this ending.
+spec fn Line.name_ends_in(self, ending: Ending) -> Bool {
+  if @cue is some(cue) { return hangul.ends_in(cue, ending) }
+  without_trailing_decorations(@fan.glyphs).last() is some(last)
+    and hangul.ends_in(last.text, ending)
+}
+
 fn line_for(fan: Fan, ending: Ending, tables: Tables) -> Line {
+  claim if final_sound(fan, tables) == :known(ending) { result.name_ends_in(ending) }
+
   name = name_speech(fan, tables)
   syllables = name.syllables
     + fan.template.particle_after(ending).char_count()
@@ -38,10 +50,12 @@ pub fn fill(fans: [Fan], tables: Tables) -> Script {
   claim result.queries.map(query => query.fan)
     == fans.filter(fan => final_sound(fan, tables) is not :known(_))
 
-  // A line is the fan's template, filled with their own nickname and its final sound.
+  // A line is the fan's template, filled with their own nickname and its final sound, and **the
+  // performer is told to say the sound that the particle was chosen for.**
   claim every line in result.lines {
     final_sound(line.fan, tables) is :known(ending)
       and line.text == line.fan.template.fill(line.fan.nickname, ending)
+      and line.name_ends_in(ending)
   }
 
   var lines = List<Line>(), queries = List<Query>()

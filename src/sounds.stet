@@ -84,6 +84,7 @@ fn Tables.look_up(self, word: [Glyph]) -> Part {
 // Letters are only looked up as a whole word, since the end of "Rhyme" doesn't sound like "me".
 fn Tables.read_word(self, word: [Glyph]) -> List<Part> {
   claim result.size > 0
+  claim if Reading.of_hangul(word) is some(reading) { result == [:hangul(reading)] }
   claim if word.last() is some(last) and last.kind is :letter | :digit {
     part = result[result.size - 1]
     if @words.get(text_of(word)) is some(reading) {
@@ -185,9 +186,23 @@ pub proof fn decorations_change_nothing(tables: Tables, name: [Glyph], decorated
 pub data Speech { syllables: Size, cue: Text? }
 
 pub fn Tables.speech(self, glyphs: [Glyph]) -> Speech {
+  // **The cue ends in the name's final sound.** Only a name that ends in Hangul can go without one.
+  claim if @final_sound(glyphs) is :known(ending) {
+    if result.cue is some(cue) {
+      hangul.ends_in(cue, ending)
+    } else {
+      without_trailing_decorations(glyphs).last() is some(last) and last.kind == :syllable(ending)
+    }
+  }
+
   parts = words.split(glyphs).flat_map(word => @read_word(word))
   var syllables: Size = 0, spoken = List<Text>()
-  for part in parts {
+  for at, part in parts {
+    invariant spoken.size == at
+    invariant if at > 0 and parts[at - 1] is :hangul(reading) | :listed(reading) {
+      spoken[at - 1] == reading.text
+    }
+
     match part {
       :hangul(reading) | :listed(reading) => {
         syllables += reading.syllables()
@@ -199,6 +214,16 @@ pub fn Tables.speech(self, glyphs: [Glyph]) -> Speech {
       }
     }
   }
+
+  prove if @final_sound(glyphs) is :known(ending) {
+    parts.last() is some(:hangul(reading) | :listed(reading)) and reading.ending == ending
+  }
+
+  prove if parts.last() is some(:hangul(_)) {
+    without_trailing_decorations(glyphs).last() is some(last) and is_syllable(last)
+  }
+
+  prove if spoken.last() is some(last) { spoken.join(" ").ends_with(last) }
 
   needs_cue = parts.any(part => part is :listed(_))
   Speech { syllables, cue: if needs_cue { spoken.join(" ") } else { none } }

@@ -56,8 +56,23 @@ pub fn last_word(glyphs: [Glyph]) -> [Glyph] {
 }
 
 pub fn split(glyphs: [Glyph]) -> List<[Glyph]> {
+  claim terminates
+  claim if glyphs.all(is_decoration) {
+    result.is_empty()
+  } else {
+    result.last() == last_word(without_trailing_decorations(glyphs))
+  }
+
   var words = List<[Glyph]>(), rest = without_trailing_decorations(glyphs)
   while not rest.is_empty() {
+    decreases rest.size
+    invariant if rest.last() is some(last) { not is_decoration(last) }
+    invariant if words.is_empty() {
+      rest == without_trailing_decorations(glyphs)
+    } else {
+      not glyphs.all(is_decoration) and words[0] == last_word(without_trailing_decorations(glyphs))
+    }
+
     word = last_word(rest)
     words.push(word)
     rest = without_trailing_decorations(rest[..rest.size - word.size])
