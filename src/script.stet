@@ -32,8 +32,26 @@ spec fn Line.name_ends_in(self, ending: Ending) -> Bool {
     and hangul.ends_in(last.text, ending)
 }
 
+// A line is timed for all three of its name, its particle and the template's own words.
+spec fn Line.is_timed(self, ending: Ending, tables: Tables) -> Bool {
+  name = if @fan.reading is some(given) {
+    given.text.char_count()
+  } else {
+    tables.syllables(@fan.glyphs)
+  }
+
+  particle = if @fan.template.particle is some(chosen) {
+    chosen.after(ending).char_count()
+  } else {
+    0
+  }
+
+  @syllables == name + particle + tables.syllables(@fan.template.glyphs)
+}
+
 fn line_for(fan: Fan, ending: Ending, tables: Tables) -> Line {
   claim if final_sound(fan, tables) == :known(ending) { result.name_ends_in(ending) }
+  claim result.is_timed(ending, tables)
 
   name = name_speech(fan, tables)
   syllables = name.syllables
@@ -56,6 +74,7 @@ pub fn fill(fans: [Fan], tables: Tables) -> Script {
     final_sound(line.fan, tables) is :known(ending)
       and line.text == line.fan.template.fill(line.fan.nickname, ending)
       and line.name_ends_in(ending)
+      and line.is_timed(ending, tables)
   }
 
   var lines = List<Line>(), queries = List<Query>()

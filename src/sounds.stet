@@ -1,4 +1,6 @@
 // Works out how a text is read aloud, from its Hangul and the agency's tables.
+part proofs/sounds
+
 import ./glyphs { Glyph }
 import ./hangul
 import ./particles { Ending }
@@ -15,9 +17,11 @@ pub fn Reading.of_hangul(glyphs: [Glyph]) -> Reading? {
     == (glyphs.last()?.kind is some(:syllable(_))
       and every glyph in glyphs { glyph.kind is :syllable(_) | :gap })
   claim if result is some(reading) { reading.text == text_of(glyphs.filter(is_syllable)) }
+  claim if result is some(reading) { reading.syllables() == glyphs.count(is_syllable) }
 
   :syllable(ending) = (try glyphs.last()).kind else return none
   if not glyphs.all(glyph => is_syllable(glyph) or glyph.kind is :gap) { return none }
+  proof one_char_each(glyphs.filter(is_syllable))
   Reading { text: text_of(glyphs.filter(is_syllable)), ending }
 }
 
@@ -49,8 +53,15 @@ spec fn Tables.number_ending(self, number: [Glyph]) -> Ending? {
   if entries.has(none) { none } else { entries[entries.size - 1]?.ending }
 }
 
+spec fn syllables_in(entries: [Reading?]) -> Int {
+  claim result >= 0
+
+  entries.sum(entry => if entry is some(reading) { reading.text.char_count() } else { 0 })
+}
+
 fn Tables.read_number(self, digits: [Glyph]) -> Reading? {
   claim result?.ending == @number_ending(digits)
+  claim if result is some(number) { number.syllables() == syllables_in(@entries_for(digits)) }
 
   if @digits.get(text_of(digits)) is some(listed) { return listed }
 
@@ -80,10 +91,43 @@ fn Tables.look_up(self, word: [Glyph]) -> Part {
   if @words.get(text_of(word)) is some(reading) { :listed(reading) } else { :unknown(word) }
 }
 
+// A word takes as many syllables as its reading has, or else one for each letter.
+spec fn Tables.listed_syllables(self, word: [Glyph]) -> Int {
+  if @words.get(text_of(word)) is some(reading) {
+    reading.text.char_count()
+  } else {
+    words.spoken(word).size
+  }
+}
+
+spec fn Tables.word_syllables(self, word: [Glyph]) -> Int {
+  if every glyph in word { glyph.kind is :syllable(_) } { return word.size }
+  if @words.has(text_of(word)) { return @listed_syllables(word) }
+  number = final_number(word) else return @listed_syllables(word)
+  stem = without_trailing_decorations(word[..word.size - number.size])
+  (if stem.is_empty() { 0 } else { @listed_syllables(stem) })
+    + if @number_ending(number) is none { number.size } else { syllables_in(@entries_for(number)) }
+}
+
+pub spec fn Tables.syllables(self, glyphs: [Glyph]) -> Int {
+  words.split(glyphs).sum(word => @word_syllables(word))
+}
+
+spec fn syllables_of(part: Part) -> Int {
+  match part {
+    :hangul(reading) | :listed(reading) => reading.text.char_count()
+    :unknown(word) => words.spoken(word).size
+  }
+}
+
 // Returns the word as one part, or as two if it's a name followed by a number, such as Luna7.
 // Letters are only looked up as a whole word, since the end of "Rhyme" doesn't sound like "me".
 fn Tables.read_word(self, word: [Glyph]) -> List<Part> {
   claim result.size > 0
+  claim if words.is_word(word) {
+    result.sum(part => syllables_of(part)) == @word_syllables(word)
+  }
+
   claim if Reading.of_hangul(word) is some(reading) { result == [:hangul(reading)] }
   claim if word.last() is some(last) and last.kind is :letter | :digit {
     part = result[result.size - 1]
@@ -185,6 +229,51 @@ pub proof fn decorations_change_nothing(tables: Tables, name: [Glyph], decorated
 // `cue` tells the performer how to read the text. It's none if the tables had nothing to add.
 pub data Speech { syllables: Size, cue: Text? }
 
+fn Part.syllables(self) -> Size {
+  claim result == syllables_of(self)
+
+  match self {
+    :hangul(reading) | :listed(reading) => reading.syllables()
+    :unknown(word) => word.count(glyph => not is_decoration(glyph))  // This is only for timing.
+  }
+}
+
+fn Part.text(self) -> Text {
+  match self {
+    :hangul(reading) | :listed(reading) => reading.text
+    :unknown(word) => text_of(word)
+  }
+}
+
+fn cue_for(parts: [Part]) -> Text? {
+  claim (result is not none) == parts.any(part => part is :listed(_))
+  claim if result is some(cue) and parts.last() is some(:hangul(reading) | :listed(reading)) {
+    hangul.ends_in(cue, reading.ending)
+  }
+
+  if not parts.any(part => part is :listed(_)) { return none }
+  spoken = parts.map(part => part.text())
+  prove spoken.join(" ").ends_with(spoken[spoken.size - 1])
+  spoken.join(" ")
+}
+
+fn Tables.parts(self, glyphs: [Glyph]) -> List<Part> {
+  claim result.sum(part => syllables_of(part)) == @syllables(glyphs)
+  claim if @final_sound(glyphs) is :known(ending) {
+    result.last() is some(:hangul(reading) | :listed(reading)) and reading.ending == ending
+  }
+
+  claim if result.last() is some(:hangul(reading)) {
+    without_trailing_decorations(glyphs).last() is some(last)
+      and last.kind == :syllable(reading.ending)
+  }
+
+  all_words = words.split(glyphs)
+  parts = all_words.flat_map(word => @read_word(word))
+  prove if all_words.last() is some(word) { parts.last() == @read_word(word).last() }
+  parts
+}
+
 pub fn Tables.speech(self, glyphs: [Glyph]) -> Speech {
   // **The cue ends in the name's final sound.** Only a name that ends in Hangul can go without one.
   claim if @final_sound(glyphs) is :known(ending) {
@@ -195,36 +284,15 @@ pub fn Tables.speech(self, glyphs: [Glyph]) -> Speech {
     }
   }
 
-  parts = words.split(glyphs).flat_map(word => @read_word(word))
-  var syllables: Size = 0, spoken = List<Text>()
-  for at, part in parts {
-    invariant spoken.size == at
-    invariant if at > 0 and parts[at - 1] is :hangul(reading) | :listed(reading) {
-      spoken[at - 1] == reading.text
-    }
+  claim result.syllables == @syllables(glyphs)
 
-    match part {
-      :hangul(reading) | :listed(reading) => {
-        syllables += reading.syllables()
-        spoken.push(reading.text)
-      }
-      :unknown(word) => {
-        syllables += word.count(glyph => not is_decoration(glyph))  // This is only for timing.
-        spoken.push(text_of(word))
-      }
-    }
+  // **No Hangul goes untimed,** whatever is around it.
+  claim result.syllables >= glyphs.count(is_syllable)
+  claim if not glyphs.any(glyph => glyph.kind is :letter | :digit) {
+    result.syllables == glyphs.count(is_syllable)
   }
 
-  prove if @final_sound(glyphs) is :known(ending) {
-    parts.last() is some(:hangul(reading) | :listed(reading)) and reading.ending == ending
-  }
-
-  prove if parts.last() is some(:hangul(_)) {
-    without_trailing_decorations(glyphs).last() is some(last) and is_syllable(last)
-  }
-
-  prove if spoken.last() is some(last) { spoken.join(" ").ends_with(last) }
-
-  needs_cue = parts.any(part => part is :listed(_))
-  Speech { syllables, cue: if needs_cue { spoken.join(" ") } else { none } }
+  parts = @parts(glyphs)
+  proof hangul_is_timed(self, words.split(glyphs))
+  Speech { syllables: parts.sum(part => part.syllables()), cue: cue_for(parts) }
 }

@@ -36,6 +36,13 @@ fn fixed_particle(after: Str) -> Particle? {
 }
 
 pub fn Template.parse(text: Str, line: Int) -> Template {
+  // The words that are timed are those on both sides of the name.
+  claim if succeeds {
+    any Glyphs.of(asked) returned glyphs {
+      asked == "{result.before} {result.after}" and result.glyphs == glyphs
+    }
+  }
+
   if not sheets.is_one_line(text) {
     fail Mistake { line, message: "a template can't have a line break or a control character" }
   }

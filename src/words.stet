@@ -21,6 +21,7 @@ pub fn without_trailing_decorations(glyphs: [Glyph]) -> [Glyph] {
   claim result.size <= glyphs.size and result == glyphs[..result.size]
   claim every at in result.size..glyphs.size { glyphs[at].kind is :gap | :ornament }
   claim if result.last() is some(last) { last.kind is not :gap | :ornament }
+  claim spoken(result) == spoken(glyphs)
 
   glyphs[..start_of_last_run(glyphs, is_decoration)]
 }
@@ -55,6 +56,20 @@ pub fn last_word(glyphs: [Glyph]) -> [Glyph] {
   run[(run.find_where(glyph => not is_decoration(glyph)) else run.size)..]
 }
 
+pub spec fn spoken(glyphs: [Glyph]) -> [Glyph] {
+  glyphs.filter(glyph => glyph.kind is not :gap | :ornament)
+}
+
+// A word is all Hangul, or else has none and ends in a letter or a digit.
+pub spec fn is_word(glyphs: [Glyph]) -> Bool {
+  last = glyphs.last() else return false
+  if last.kind is :syllable(_) {
+    return every glyph in glyphs { glyph.kind is :syllable(_) }
+  }
+
+  last.kind is :letter | :digit and every glyph in glyphs { glyph.kind is not :syllable(_) | :gap }
+}
+
 pub fn split(glyphs: [Glyph]) -> List<[Glyph]> {
   claim terminates
   claim if glyphs.all(is_decoration) {
@@ -63,10 +78,16 @@ pub fn split(glyphs: [Glyph]) -> List<[Glyph]> {
     result.last() == last_word(without_trailing_decorations(glyphs))
   }
 
+  // Every syllable, letter and digit is in exactly one word, in order.
+  claim result.flat_map(word => spoken(word)) == spoken(glyphs)
+  claim every word in result { is_word(word) }
+
   var words = List<[Glyph]>(), rest = without_trailing_decorations(glyphs)
   while not rest.is_empty() {
     decreases rest.size
     invariant if rest.last() is some(last) { not is_decoration(last) }
+    invariant spoken(rest) + words.reversed().flat_map(word => spoken(word)) == spoken(glyphs)
+    invariant every word in words { is_word(word) }
     invariant if words.is_empty() {
       rest == without_trailing_decorations(glyphs)
     } else {
@@ -74,6 +95,12 @@ pub fn split(glyphs: [Glyph]) -> List<[Glyph]> {
     }
 
     word = last_word(rest)
+    prove spoken(rest) == spoken(rest[..rest.size - word.size]) + spoken(word) by {
+      prove rest == rest[..rest.size - word.size] + word
+    }
+
+    prove (words + [word]).reversed() == [word] + words.reversed()
+    proof flat_map_join([word], words.reversed(), each => spoken(each))
     words.push(word)
     rest = without_trailing_decorations(rest[..rest.size - word.size])
   }
