@@ -1,7 +1,7 @@
 // Reads the list of fans, and gives each a template.
-import csv
 import unicode
 import ./glyphs { Glyph, Glyphs }
+import ./roster { Row }
 import ./sheets { Mistake }
 import ./sounds { Reading }
 import ./tables
@@ -16,64 +16,112 @@ pub data Fan {
   template: Template,
 }
 
-data Row { id: Text, nickname: Text, kind: Text = "", reading: Text = "" }
-Row is csv.Csv
-
-// A reading need only be given on one of a fan's rows.
-fn Row.agrees_with(self, other: Row) -> Bool {
-  @nickname == other.nickname
-    and @kind == other.kind
-    and (@reading == other.reading or @reading.is_empty() or other.reading.is_empty())
+spec fn Fan.has_own_glyphs(self) -> Bool {
+  any Glyphs.of(asked) returned glyphs { asked == @nickname and glyphs == @glyphs }
 }
 
-// Returns one row for each fan, who may be listed several times, as when they've sent two gifts.
-fn distinct_rows(text: Str) -> List<(Int, Row)> {
-  var by_id = Map<Text, (Int, Row)>()
-  for (line, typed) in sheets.rows<Row>(text, optional: ["kind", "reading"]) {
-    row = Row {
-      id: unicode.trim(typed.id),
-      nickname: typed.nickname,
-      kind: unicode.trim(typed.kind),
-      reading: unicode.trim(typed.reading),
-    }
-
-    if row.id.is_empty() { fail Mistake { line, message: "the fan has no id" } }
-    if not sheets.is_one_line(row.id + row.nickname) {
-      fail Mistake {
-        line,
-        message: "an id or a nickname can't have a line break or a control character",
-      }
-    }
-
-    edit kept = by_id.get_or_insert(row.id, (line, row))
-    if not row.agrees_with(kept.1) {
-      fail Mistake { line, message: "fan {row.id} is on line {kept.0} with different details" }
-    }
-
-    if not row.reading.is_empty() { kept = (line, row) }
+fn Fan.of(row: Row, line: Int, template: Template) -> Fan {
+  claim if succeeds {
+    result.id == row.id and result.nickname == row.nickname and result.template == template
   }
 
-  by_id.values()
+  // The glyphs that choose the particle are those of this fan's own nickname, or of their reading.
+  claim if succeeds { result.has_own_glyphs() }
+  claim if succeeds {
+    if row.reading.is_empty() {
+      result.reading is none
+    } else {
+      any tables.parse_reading(asked, _) returned reading {
+        asked == row.reading and result.reading == reading
+      }
+    }
+  }
+
+  Fan {
+    id: row.id,
+    nickname: row.nickname,
+    glyphs: Glyphs.of(row.nickname),
+    reading: if row.reading.is_empty() { none } else { tables.parse_reading(row.reading, line) },
+    template,
+  }
+}
+
+spec fn Fan.is_for(self, row: Row) -> Bool {
+  @id == row.id and @nickname == row.nickname and (@reading is none) == row.reading.is_empty()
+}
+
+spec fn has_turn(
+  fan: Fan,
+  kind: Text,
+  earlier: [(Int, Row)],
+  templates: Map<Text, Choices>,
+) -> Bool {
+  templates.get(kind) is some(choices)
+    and fan.template == choices[earlier.count(each => each.1.kind == kind) % choices.size]
 }
 
 // Fans of one kind take its templates in turn. A fan who'll be queried takes a turn too, so that
 // answering the query doesn't change anyone else's line.
-pub fn parse(text: Str, templates: Map<Text, Choices>) -> List<Fan> {
+fn with_templates(rows: [(Int, Row)], templates: Map<Text, Choices>) -> List<Fan> {
+  claim if succeeds {
+    result.size == rows.size and every at, fan in result { fan.is_for(rows[at].1) }
+  }
+
+  claim if succeeds {
+    every at, fan in result { has_turn(fan, rows[at].1.kind, rows[..at], templates) }
+  }
+
+  claim if succeeds {
+    every fan in result { fan.has_own_glyphs() }
+  }
+
   var fans = List<Fan>(), turns = Map<Text, Size>()
-  for (line, row) in distinct_rows(text) {
+  for at, (line, row) in rows {
+    invariant fans.size == at and every done, fan in fans { fan.is_for(rows[done].1) }
+    invariant every done, fan in fans { has_turn(fan, rows[done].1.kind, rows[..done], templates) }
+    invariant every fan in fans { fan.has_own_glyphs() }
+    invariant every kind: Text {
+      (turns.get(kind) else 0) == rows[..at].count(each => each.1.kind == kind)
+    }
+
     choices = templates.get(row.kind)
       else fail Mistake { line, message: "there's no template for the kind \"{row.kind}\"" }
     edit turn = turns.get_or_insert(row.kind, 0)
-    fans.push(Fan {
-      id: row.id,
-      nickname: row.nickname,
-      glyphs: Glyphs.of(row.nickname),
-      reading: if row.reading.is_empty() { none } else { tables.parse_reading(row.reading, line) },
-      template: choices[turn % choices.size],
-    })
-
+    fans.push(Fan.of(row, line, choices[turn % choices.size]))
     turn += 1
   }
 
   fans
+}
+
+// **Each row's fan is there exactly once, with the row's nickname,** and nobody else is.
+pub spec fn are_fans_of(fans: [Fan], rows: [(Int, Row)]) -> Bool {
+  (every at in 0..fans.size {
+    every other in 0..at { fans[other].id != fans[at].id }
+  })
+    and (every (_, row) in rows {
+      any fan in fans { fan.is_named_by(row) }
+    })
+    and every fan in fans {
+      any (_, row) in rows { fan.is_named_by(row) }
+    }
+}
+
+spec fn Fan.is_named_by(self, row: Row) -> Bool {
+  @id == unicode.trim(row.id) and @nickname == row.nickname
+}
+
+pub fn parse(text: Str, templates: Map<Text, Choices>) -> List<Fan> {
+  claim if succeeds {
+    any sheets.rows<Row>(read, _) returned rows { read == text and are_fans_of(result, rows) }
+  }
+
+  claim if succeeds {
+    every fan in result {
+      fan.has_own_glyphs() and sheets.is_one_line(fan.id) and sheets.is_one_line(fan.nickname)
+    }
+  }
+
+  typed = sheets.rows<Row>(text, optional: ["kind", "reading"])
+  with_templates(roster.merge(typed.map(((line, row)) => (line, row.trimmed()))), templates)
 }

@@ -34,6 +34,12 @@ test "a fan's rows have to agree" {
   expect parse_rows("1,Zxq,,\n1,Zxq2,,직스\n") fails Mistake { line: 3, .. }
 }
 
+test "a row without the reading doesn't hide a disagreement between two others" {
+  expect parse_rows(
+    each("1,Zxq,,직스\n1,Zxq,,\n1,Zxq,,작스\n", "1,Zxq,,\n1,Zxq,,직스\n1,Zxq,,작스\n")
+  ) fails Mistake { line: 4, .. }
+}
+
 expect parse_rows(" ,민지,,\n") fails Mistake { line: 2, message: "the fan has no id" }
 
 expect parse_rows("1,민지,vip,\n") fails Mistake {
