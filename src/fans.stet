@@ -96,15 +96,20 @@ fn with_templates(rows: [(Int, Row)], templates: Map<Text, Choices>) -> List<Fan
 
 // **Each row's fan is there exactly once, with the row's nickname,** and nobody else is.
 pub spec fn are_fans_of(fans: [Fan], rows: [(Int, Row)]) -> Bool {
-  (every at in 0..fans.size {
-    every other in 0..at { fans[other].id != fans[at].id }
-  })
+  (every fan in fans { fans.count(other => other.id == fan.id) == 1 })
     and (every (_, row) in rows {
       any fan in fans { fan.is_named_by(row) }
     })
     and every fan in fans {
       any (_, row) in rows { fan.is_named_by(row) }
     }
+}
+
+pub proof fn order_is_ignored(fans: [Fan], reordered: [Fan]) {
+  require is_permutation(fans, reordered)
+  claim every rows: List<(Int, Row)> {
+    if are_fans_of(fans, rows) { are_fans_of(reordered, rows) }
+  }
 }
 
 spec fn Fan.is_named_by(self, row: Row) -> Bool {

@@ -4,10 +4,12 @@
 import cli
 import io
 import system
-import ./fans
+import ./fans { Fan }
 import ./report
-import ./script
+import ./roster { Row }
+import ./script { Line, Query }
 import ./segments { Pace }
+import ./sheets
 import ./sounds { Tables }
 import ./tables
 import ./templates
@@ -34,7 +36,62 @@ fn load<T: Owned, E: Shown>(path: Path, parse: fn(Str) -> T fails E) -> T {
   parse(text) catch e { fail Unreadable { message: "{path}: {e}" } }
 }
 
+// **Each row's fan has exactly one line or query, with the row's nickname,** and nobody else has
+// any.
+spec fn thanks_each_once(lines: [Line], queries: [Query], rows: [(Int, Row)]) -> Bool {
+  fans.are_fans_of(lines.map(line => line.fan) + queries.map(query => query.fan), rows)
+}
+
+fn report_for(listed: [Fan], readings: Tables, options: Options) -> Text {
+  claim any report.render(packed, queries, _) returned output {
+    output == result and every rows: List<(Int, Row)> {
+      if fans.are_fans_of(listed, rows) {
+        thanks_each_once(packed.flat_map(segment => segment.lines), queries, rows)
+      }
+    }
+  }
+
+  // The lines and queries reach the report just as they were filled.
+  claim before report.render(packed, queries, _) {
+    any script.fill(given, used) returned filled {
+      given == listed
+        and identical(used, readings)
+        and packed.flat_map(segment => segment.lines) == filled.lines
+        and queries == filled.queries
+    }
+  }
+
+  // The segments are timed and limited as the options say.
+  claim before report.render(packed, _, limit_ms) {
+    limit_ms == options.segment_seconds * 1000 and every segment in packed {
+      segment.ms
+          == segment.lines.sum(line => line.syllables * options.syllable_ms + options.pause_ms)
+        and (segment.ms <= limit_ms or segment.lines.size == 1)
+    }
+  }
+
+  filled = script.fill(listed, readings)
+  proof fans.order_is_ignored(
+    listed,
+    filled.lines.map(line => line.fan) + filled.queries.map(query => query.fan),
+  )
+  pace = Pace { syllable_ms: options.syllable_ms, pause_ms: options.pause_ms }
+  limit_ms = Int(options.segment_seconds) * 1000
+  report.render(segments.pack(filled.lines, pace, limit_ms), filled.queries, limit_ms)
+}
+
 fn run(options: Options) -> Text {
+  claim if succeeds {
+    any io.read_text(path, _) returned text {
+      path == options.fans.path() and any sheets.rows<Row>(read, _) returned rows {
+        read == text and any report.render(packed, queries, _) returned output {
+          output == result
+            and thanks_each_once(packed.flat_map(segment => segment.lines), queries, rows)
+        }
+      }
+    }
+  }
+
   readings = Tables {
     digits: load(options.digits.path(), text => tables.parse(:digits, text)),
     words: load(options.words.path(), text => tables.parse(:words, text)),
@@ -42,14 +99,19 @@ fn run(options: Options) -> Text {
 
   choices = load(options.templates.path(), text => templates.parse(text))
   listed = load(options.fans.path(), text => fans.parse(text, choices))
-
-  filled = script.fill(listed, readings)
-  pace = Pace { syllable_ms: options.syllable_ms, pause_ms: options.pause_ms }
-  limit_ms = Int(options.segment_seconds) * 1000
-  report.render(segments.pack(filled.lines, pace, limit_ms), filled.queries, limit_ms)
+  report_for(listed, readings, options)
 }
 
 fn main() -> u8 {
+  // Apart from --help, the report is all that's printed, and it's printed once or the run fails.
+  claim never uses Stdout except [io.write_stdout, cli.read, cli.report]
+  claim io.write_stdout.calls.size <= 1
+  claim before io.write_stdout(printed) {
+    any run(_) returned output { printed == output.bytes }
+  }
+
+  claim if result == 0 { run never called or io.write_stdout returned _ }
+
   options = cli.read<Options>("thanks") catch e { return cli.report(e) }
   output = run(options) catch e {
     return io.report(1, "thanks: {system.unquoted_line(e.message)}")

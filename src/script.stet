@@ -68,6 +68,11 @@ pub fn fill(fans: [Fan], tables: Tables) -> Script {
   claim result.queries.map(query => query.fan)
     == fans.filter(fan => final_sound(fan, tables) is not :known(_))
 
+  claim is_permutation(
+    fans,
+    result.lines.map(line => line.fan) + result.queries.map(query => query.fan),
+  )
+
   // A line is the fan's template, filled with their own nickname and its final sound, and **the
   // performer is told to say the sound that the particle was chosen for.**
   claim every line in result.lines {
