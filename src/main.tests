@@ -74,17 +74,26 @@ test "a time that's out of range is refused" with scenarios {
   with_example(() => expect run_command("{files} {option}").exit_code == 2)
 }
 
-// The model builds each nickname from pieces whose particle is written out here by hand.
-table End | text: Str | particle: Str? | note: Str {
-  vowel   | "민지"    | "로"           | ""
-  rieul   | "하늘"    | "로"           | ""
-  cluster | "통닭"    | "으로"         | ""
-  word    | "MOON"    | "으로"         | "문"
-  digit   | "7"       | "로"           | "칠"
-  round   | "200"     | "으로"         | "이백"
-  foreign | "moons"   | none           | "no reading for moons"
-  jamo    | "ㅠㅠ"    | none           | "no reading for ㅠㅠ"
-  nothing | ""        | none           | "only decorations"
+// The model builds each nickname and line from pieces whose sound and length are written out here
+// by hand. It calls none of the program's code.
+type Sound = vowel | rieul | consonant
+
+// `note` is what's printed in brackets, and `sound` is none if the name has to be queried.
+table End | text: Str  | sound: Sound? | syllables: Int | note: Str {
+  vowel   | "민지"     | :vowel        | 2              | ""
+  rieul   | "하늘"     | :rieul        | 2              | ""
+  cluster | "통닭"     | :consonant    | 2              | ""
+  word    | "MOON"     | :consonant    | 1              | "문"
+  digit   | "7"        | :rieul        | 1              | "칠"
+  round   | "200"      | :consonant    | 2              | "이백"
+  digits  | "별0412"   | :vowel        | 5              | "별 공사일이"
+  listed  | "1004"     | :vowel        | 2              | "천사"
+  stem    | "Zxq-3"    | :consonant    | 4              | "zxq 삼"
+  mixed   | "Luna 별"  | :rieul        | 3              | "루나 별"
+  foreign | "moons"    | none          | 0              | "no reading for moons"
+  jamo    | "ㅠㅠ"     | none          | 0              | "no reading for ㅠㅠ"
+  huge    | "별200000" | none          | 0              | "no reading for 200000"
+  nothing | ""         | none          | 0              | "only decorations"
 }
 
 table Decoration | text: Str {
@@ -97,28 +106,171 @@ table Decoration | text: Str {
   invisible      | "\u{200b}"
 }
 
+table OwnReading | text: Str   | sound: Sound | syllables: Int | note: Str {
+  vowel          | "케샤"      | :vowel       | 2              | "케샤"
+  rieul          | "행운의 칠" | :rieul       | 4              | "행운의칠"
+  consonant      | "짱"        | :consonant   | 1              | "짱"
+}
+
+type Kind = viewer | gift
+
+// `syllables` counts the words in `before` and `after`, in which Luna is 루나 and 7 is 칠.
+table Phrase | kind: Kind | before: Str | slot: Str | forms: [Str; 3] | after: Str
+    | syllables: Int {
+  decided  | :viewer | ""        | `{name:으로/로}` | ["로", "로", "으로"]   | " 결정"   | 2
+  sent     | :gift   | ""        | `{name:이/가}`   | ["가", "이", "이"]     | " 준 7개" | 3
+  together | :viewer | "Luna도 " | `{name:랑/이랑}` | ["랑", "이랑", "이랑"] | " 가자♡"  | 5
+  polite   | :viewer | ""        | `{name}`         | ["", "", ""]           | "님 안녕" | 3
+  familiar | :gift   | "우리 "   | `{name:이/}`     | ["", "이", "이"]       | " 최고"   | 4
+}
+
 data Nickname { opening: Decoration?, end: End, closing: List<Decoration> }
 
-test "matches a simple model" (nicknames: List<Nickname>) with scenarios {
-  var list = "id,nickname\n", lines = List<Text>(), queries = List<Text>()
-  for id, parts in nicknames {
-    end = parts.end
-    nickname =
-      "{parts.opening?.text else ""}{end.text}{parts.closing.map(each => "{each.text}").join("")}"
-    list.add("{id},\"{nickname.replace("\"", "\"\"")}\"\n")
-    note = if end.note.is_empty() { "" } else { "  [{end.note}]" }
-    if end.particle is some(particle) {
-      lines.push("  {nickname}{particle} 결정{note}")
+fn Nickname.text(self) -> Text {
+  "{@opening?.text else ""}{@end.text}{@closing.map(each => "{each.text}").join("")}"
+}
+
+// A fan has a first row, and perhaps others. `place` puts each anywhere in the list.
+data Mention { place: u8, gives_reading: Bool, pads_cells: Bool }
+
+data Person {
+  nickname: Nickname,
+  kind: Kind,
+  reading: OwnReading,
+  first: Mention,
+  repeats: List<Mention>,
+}
+
+// Returns the rows of the list, as the fan's id and how they're mentioned.
+fn mentions_of(people: [Person]) -> List<(Int, Mention)> {
+  var rows = List<(Int, Mention)>()
+  for id, person in people {
+    rows.push((id, person.first))
+    for repeat in person.repeats { rows.push((id, repeat)) }
+  }
+
+  rows.sorted_by(row => row.1.place)
+}
+
+fn fans_file(people: [Person]) -> Text {
+  var text = "id,nickname,kind,reading\n"
+  for (id, mention) in mentions_of(people) {
+    person = people[id]
+    pad = if mention.pads_cells { " " } else { "" }
+    nickname = person.nickname.text().replace("\"", "\"\"")
+    reading = if mention.gives_reading { person.reading.text } else { "" }
+    text.add("{pad}{id},\"{nickname}\",{person.kind.name}{pad},{pad}{reading}\n")
+  }
+
+  text
+}
+
+fn templates_file() -> Text {
+  rows = Phrase.all.map(phrase => "{phrase.kind.name},{phrase.before}{phrase.slot}{phrase.after}\n")
+  "kind,template\n{rows.join("")}"
+}
+
+data ModelLine { printed: Text, syllables: Int }
+
+fn lines_and_queries(people: [Person]) -> (List<ModelLine>, List<Text>) {
+  mentions = mentions_of(people)
+  var ids = List<Int>(), lines = List<ModelLine>(), queries = List<Text>()
+  for (id, _) in mentions { ids.push_unique(id) }
+  for at, id in ids {
+    person = people[id]
+    nickname = person.nickname.text()
+    (end, own) = (person.nickname.end, person.reading)
+    has_reading = mentions.any(row => row.0 == id and row.1.gives_reading)
+    sound: Sound? = if has_reading { own.sound } else { end.sound }
+    (name_syllables, note) = if has_reading {
+      (own.syllables, own.note)
     } else {
-      queries.push("  {id}: {nickname}{note}")
+      (end.syllables, end.note)
+    }
+
+    brackets = if note.is_empty() { "" } else { "  [{note}]" }
+
+    if sound is some(known) {
+      phrases = Phrase.all.filter(phrase => phrase.kind == person.kind)
+      phrase = phrases[ids[..at].count(other => people[other].kind == person.kind) % phrases.size]
+      particle = phrase.forms[Int(known)]
+      lines.push(ModelLine {
+        printed: "  {phrase.before}{nickname}{particle}{phrase.after}{brackets}\n",
+        syllables: name_syllables + particle.char_count() + phrase.syllables,
+      })
+    } else {
+      queries.push("  {id}: {nickname}{brackets}\n")
     }
   }
 
+  (lines, queries)
+}
+
+// The round paces often fill a segment exactly, and the slow one has lines that fit in none.
+table Timing | seconds: Int | syllable_ms: Int | pause_ms: Int {
+  usual      | 5            | 200              | 1000
+  round      | 2            | 100              | 0
+  odd        | 4            | 137              | 251
+  slow       | 3            | 400              | 200
+}
+
+fn Timing.ms(self, lines: [ModelLine]) -> Int {
+  lines.sum(line => line.syllables) * @syllable_ms + lines.size * @pause_ms
+}
+
+fn expected_report(people: [Person], timing: Timing) -> Text {
+  (lines, queries) = lines_and_queries(people)
+  var groups = List<[ModelLine]>(), rest = lines[..]
+  while not rest.is_empty() {
+    var size = rest.size
+    while size > 1 and timing.ms(rest[..size]) > timing.seconds * 1000 { size -= 1 }
+    groups.push(rest[..size])
+    rest = rest[size..]
+  }
+
+  var text = ""
+  for at, group in groups {
+    tenths = (timing.ms(group) + 99) / 100
+    warning = if tenths > timing.seconds * 10 { ", over the limit" } else { "" }
+    text.add("Segment {at + 1} of {groups.size} ({(F64(tenths) / 10.0).to_fixed(1)} s{warning})\n")
+    text.add("{group.map(line => line.printed).join("")}\n")
+  }
+
+  "{text}Names needing a pronunciation: {queries.size}\n{queries.join("")}"
+}
+
+fn expect_model(people: [Person], timing: Timing) {
+  pace = "--syllable-ms {timing.syllable_ms} --pause-ms {timing.pause_ms}"
   with_example(() => {
-    write_file("fans.csv", list)
-    write_file("templates.csv", "template\n\{name:으로/로} 결정\n")
-    printed = run_command("{files} --segment-seconds 5").stdout.lines().map(line => "{line}")
-    expect printed.filter(line => not (line.is_empty() or line.starts_with("Segment ")))
-      == lines + ["Names needing a pronunciation: {queries.size}"] + queries
+    write_file("fans.csv", fans_file(people))
+    write_file("templates.csv", templates_file())
+    expect run_command("{files} --segment-seconds {timing.seconds} {pace}")
+      == CommandResult { stdout: expected_report(people, timing) }
   })
+}
+
+test "matches a simple model" (people: List<Person>, timing: Timing) with scenarios {
+  expect_model(people, timing)
+}
+
+// Generated lists are short, so this one has every combination.
+test "matches the model for every kind of name, listed twice" with scenarios {
+  timing = each(Timing.all)
+  var people = List<Person>()
+  for end in End.all {
+    for decoration in Decoration.all {
+      at = people.size
+      people.push(Person {
+        nickname: Nickname { opening: none, end, closing: [decoration] },
+        kind: if at % 5 < 2 { :gift } else { :viewer },
+        reading: OwnReading.all[at % 3],
+        first: Mention { place: u8(at), gives_reading: at % 8 == 0, pads_cells: false },
+        repeats: [
+          Mention { place: u8(at * 7 % 100), gives_reading: at % 8 == 4, pads_cells: true },
+        ],
+      })
+    }
+  }
+
+  expect_model(people, timing)
 }
