@@ -21,6 +21,9 @@ GENERIC_MARK = re.compile(
     "[\u0300-\u036f\u0488\u0489\u1ab0-\u1aff\u1dc0-\u1dff\u20d0-\u20ff\ufe00-\ufe2f\U000e0100-\U000e01ef]"
 )
 
+# The rest of what Unicode says to show as nothing, which unicodedata calls marks or unassigned.
+INVISIBLE = re.compile("[\u17b4\u17b5\u180b-\u180f\u2065\ufff0-\ufff8\U000e0000-\U000e0fff]")
+
 # unicodedata calls an emoji unassigned if it's newer than Python, as 🩷 is for 3.11.
 EMOJI_BLOCKS = re.compile("[\U0001f000-\U0001faff]")
 
@@ -45,7 +48,7 @@ def glyph_of(char, follows_letter):
         return Glyph(Kind.syllable(syllable_ending(char)), char)
     if GAP.match(char):
         return Glyph(Kind.gap, char)
-    if category in ("Cc", "Cf"):
+    if category in ("Cc", "Cf") or (category in ("Mn", "Cn") and INVISIBLE.match(char)):
         return None
     if category.startswith("M"):
         # In Thai or Hindi, a mark is part of the spelling, so dropping it would make another word.

@@ -1,0 +1,156 @@
+// The proof about trailing decorations starts from glyphs. These tests start from the text that a
+// fan submits, and call the real Python. Stet's own Unicode tables say what a decoration is.
+import random
+import unicode
+import ./glyphs { Glyphs }
+import ./samples
+import ./sounds { Tables }
+import ./words
+
+fn chars_with(property: Str) -> List<Char> {
+  ranges = unicode.property_ranges(property) else panic("{property} is a property")
+  var chars = List<Char>()
+  for range in ranges.chunks(2) {
+    for code in range[0]..=range[1] {
+      chars.push(Char.of(u32(code)) else panic("{property} has only characters"))
+    }
+  }
+
+  chars
+}
+
+// NOTES.md counts these symbols as words, since a reader would say them.
+fn is_spoken(char: Char) -> Bool {
+  char is '%' | '％' | '‰' | '℃' | '℉'
+    or char is '⒜'..='ⓩ' | '⺀'..='⿕' | '㈀'..='㉾' | '㊀'..='㏿' | '🄐'..='🆉'
+}
+
+// These symbols are newer than Python 3.11, and aren't emoji.
+fn is_new(char: Char) -> Bool {
+  Int(char) is 0x1b4e | 0x1b4f | 0x1b7f | 0x20c1 | 0x2427..=0x2429 | 0x2b96 | 0x2ffc..=0x2fff
+    or Int(char) is 0x31e4 | 0x31e5 | 0x31ef | 0xfbc3..=0xfbd2 | 0xfd90 | 0xfd91 | 0xfdc8..=0xfdce
+    or Int(char) is 0x10d6e..=0x10d8f | 0x10ed0..=0x10ed8 | 0x113d4..=0x113d8 | 0x11b00..=0x11b09
+    or Int(char) is 0x11be1 | 0x11f43..=0x11f4f | 0x16d6d..=0x16d6f | 0x1cc00..=0x1cef0 | 0x1e5ff
+    or Int(char) is 0x1fbcb..=0x1fbef | 0x1fbfa
+}
+
+fn symbols() -> List<Char> { chars_with("P") + chars_with("S") }
+
+fn texts(chars: [Char]) -> List<Text> { chars.map(char => "{char}") }
+
+// They're in families so that a generated run has the rare kinds as often as the common ones.
+const families: List<List<Text>> = [
+  texts(symbols().filter(char => not (is_spoken(char) or is_new(char)))),
+  texts(chars_with("White_Space")),
+  texts(chars_with("Default_Ignorable_Code_Point").filter(char => Int(char) <= 0xffff)),
+  texts(chars_with("Default_Ignorable_Code_Point").filter(char => Int(char) > 0xffff)),
+  ["_", "\u{332}", "\u{333}", "\u{335}", "\u{336}", "\u{338}"],  // underlines and strikes
+  chars_with("Emoji").filter(char => Int(char) >= 0x80).map(char => "{char}\u{fe0f}"),
+  "0123456789#*".char_list().flat_map(key => ["{key}\u{fe0f}\u{20e3}", "{key}\u{20e3}"]),
+  ["👍🏽", "👩‍👩‍👧", "🇰🇷", "❤️‍🔥", "🏴\u{e0067}\u{e0062}\u{e0073}\u{e0063}\u{e0074}\u{e007f}"],
+]
+
+// The cue and the timing mustn't change either.
+fn reads_alike(tables: Tables, name: Str, decorated: Str) -> Bool {
+  (plain, fancy) = (Glyphs.of(name), Glyphs.of(decorated))
+  tables.final_sound(fancy) == tables.final_sound(plain)
+    and tables.speech(fancy) == tables.speech(plain)
+}
+
+test "no decoration changes how any kind of name is read" {
+  set_time_limit(120s)
+  tables = samples.tables()
+  name = each(
+    "민지",
+    "\u{1107}\u{1167}\u{11af}",
+    "Moon",
+    "Luna7",
+    "20",
+    "3.10",
+    "ㅋㅋ",
+    "Zxq",
+    "별♡",
+    "",
+  )
+  decorations = families.flat_map(family => family)
+  expect decorations.filter(decoration => not reads_alike(tables, name, name + decoration)) == []
+}
+
+table End | text: Str {
+  nothing | ""
+  hangul  | "하늘"
+  jamo    | "\u{1100}"
+  word    | " Moon"
+  accent  | " Rose\u{301}"
+  hindi   | "कमी"
+  number  | "2000"
+}
+
+test "no run of decorations changes how any text is read" (
+  start: Text,
+  end: End,
+  seed: u64,
+  count: u8,
+) {
+  name = start + end.text
+  var rng = random.new(seed), run = ""
+  for _ in 0..=count % 8 {
+    family = families[rng.below(families.size)]
+    run.add(family[rng.below(family.size)])
+  }
+
+  // This makes an emoji of the name's last letter, which the next test covers.
+  if run.starts_with("\u{fe0f}") and emoji_letters.any(letter => name.ends_with(letter)) { return }
+
+  expect reads_alike(samples.tables(), name, name + run)
+}
+
+const emoji_letters: List<Text> = ["ℹ", "Ⓜ", "㊗", "㊙", "🅰", "🅱", "🅾", "🅿"]
+
+test "a mark that makes the last character an emoji makes it a decoration" {
+  tables = samples.tables()
+  letter = each(emoji_letters)
+  expect tables.final_sound(Glyphs.of("민지{letter}")) is :unlisted(_)
+  expect tables.final_sound(Glyphs.of("민지{letter}\u{fe0f}")) == :known(:vowel)
+  expect tables.final_sound(Glyphs.of("민지7\u{fe0f}")) == :known(:rieul)
+  expect tables.final_sound(Glyphs.of("민지7\u{fe0f}\u{20e3}")) == :known(:vowel)
+}
+
+test "an accent, or a mark from an alphabet, is part of the letter before it" {
+  tables = samples.tables()
+  mark = each("\u{301}", "\u{331}", "\u{f72}")
+  expect tables.final_sound(Glyphs.of("Moon{mark}")) is :unlisted(_)
+  expect tables.final_sound(Glyphs.of("{each("민준", "Moon♡", "3")}{mark}")) == :known(:consonant)
+}
+
+test "an invisible mark after a foreign word isn't part of it" {
+  expect samples.tables().final_sound(Glyphs.of("Luna{each("\u{17b5}", "\u{180b}", "\u{2065}")}"))
+    == :known(:vowel)
+}
+
+test "a symbol that may be spoken is queried, and never skipped" {
+  tables = samples.tables()
+  for char in symbols().filter(is_spoken) {
+    expect tables.final_sound(Glyphs.of("민지{char}")) == :unlisted("{char}")
+  }
+}
+
+// Which of the two it is depends on Python's version.
+test "a symbol that Python may not know is skipped or queried" {
+  tables = samples.tables()
+  for char in symbols().filter(is_new) {
+    sound = tables.final_sound(Glyphs.of("민지{char}"))
+    expect sound == :known(:vowel) or sound == :unlisted("{char}")
+  }
+}
+
+test "no letter or number of any script is skipped as a decoration" {
+  set_time_limit(120s)
+  visible =
+    (chars_with("L") + chars_with("N")).filter(char => not unicode.is_default_ignorable(char))
+  for chunk in visible.chunks(1000) {
+    glyphs = Glyphs.of(chunk.map(char => "{char}").join(" "))
+    expect glyphs.count(glyph => glyph.kind is :gap) == chunk.size - 1
+    expect words.split(glyphs).size == chunk.size
+  }
+}
