@@ -4,6 +4,7 @@ import unicode
 import ./glyphs { Glyph, Glyphs }
 import ./particles { Ending, Particle }
 import ./sheets { Mistake }
+import ./words
 
 // A template has one place for a name, so it can't leave a fan out or name them twice. `glyphs` are
 // those of its own words, for timing.
@@ -26,7 +27,9 @@ pub fn Template.fill(self, nickname: Str, ending: Ending) -> Text {
 
 // Finds a particle that was typed in one of its forms, which would be wrong for half of the names.
 fn fixed_particle(after: Str) -> Particle? {
-  (_closing_quotes, rest) = unicode.split_prefix_where(after, unicode.is_punctuation_or_symbol)
+  // The glyphs' text is composed, and lacks the invisible characters that could hide a particle.
+  visible = words.text_of(Glyphs.of(after))
+  (_closing_quotes, rest) = unicode.split_prefix_where(visible, unicode.is_punctuation_or_symbol)
   for particle in Particle.all {
     forms = [particle.after_consonant, particle.after_vowel]
     if forms.any(form => not form.is_empty() and rest.starts_with(form)) { return particle }

@@ -29,6 +29,14 @@ test "a particle in one form is refused" {
   }
 }
 
+test "a particle in one form is refused behind an emoji or an invisible character, or typed as jamo" {
+  after = each("♡가", "❤️가", "1️⃣가", "\u{200b}가", "\u{1100}\u{1161}")
+  expect Template.parse("\{name}{after} 왔다", 3) fails Mistake {
+    line: 3,
+    message: `a particle after the name needs both forms, as in {name:이/가}`,
+  }
+}
+
 expect Template.parse(`{name:이/를}`, 3) fails Mistake {
   line: 3,
   message: "there's no particle 이/를",
