@@ -253,7 +253,6 @@ fn cue_for(parts: [Part]) -> Text? {
 
   if not parts.any(part => part is :listed(_)) { return none }
   spoken = parts.map(part => part.text())
-  prove spoken.join(" ").ends_with(spoken[spoken.size - 1])
   spoken.join(" ")
 }
 

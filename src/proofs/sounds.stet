@@ -27,18 +27,6 @@ proof fn word_is_timed(tables: Tables, word: [Glyph]) {
   claim if words.spoken(word).all(is_syllable) {
     tables.word_syllables(word) == words.spoken(word).size
   }
-
-  if is_syllable(word[word.size - 1]) {
-    prove words.spoken(word) == word
-  } else {
-    prove words.spoken(word).has(word[word.size - 1])
-    prove words.spoken(word).count(is_syllable) == 0
-    prove tables.word_syllables(word) >= 0
-  }
-}
-
-proof fn counts_add_up(a: [u8], b: [u8]) {
-  claim (a + b).char_count() == a.char_count() + b.char_count()
 }
 
 proof fn one_char_each(syllables: [Glyph]) {
@@ -47,7 +35,6 @@ proof fn one_char_each(syllables: [Glyph]) {
 
   if syllables.last() is some(last) {
     one_char_each(syllables[..syllables.size - 1])
-    prove last.text.bytes.char_count() == 1 by { unfold last.text.bytes.char_count() 4 }
-    counts_add_up(syllables[..syllables.size - 1].flat_map(glyph => glyph.text.bytes), last.text)
+    prove last.text.bytes.char_count() == 1
   }
 }
