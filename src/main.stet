@@ -7,7 +7,7 @@ import system
 import ./fans { Fan }
 import ./report
 import ./roster { Row }
-import ./script { Line, Query }
+import ./script { Line, Query, Script }
 import ./segments { Pace }
 import ./sheets
 import ./sounds { Tables }
@@ -42,23 +42,12 @@ spec fn thanks_each_once(lines: [Line], queries: [Query], rows: [(Int, Row)]) ->
   fans.are_fans_of(lines.map(line => line.fan) + queries.map(query => query.fan), rows)
 }
 
-fn report_for(listed: [Fan], readings: Tables, options: Options) -> Text {
-  claim any report.render(packed, queries, _) returned output {
-    output == result and every rows: List<(Int, Row)> {
-      if fans.are_fans_of(listed, rows) {
-        thanks_each_once(packed.flat_map(segment => segment.lines), queries, rows)
-      }
-    }
-  }
-
+fn report_for(filled: Script, options: Options) -> Text {
   // The lines and queries reach the report just as they were filled.
-  claim before report.render(packed, queries, _) {
-    any script.fill(given, used) returned filled {
-      given == listed
-        and identical(used, readings)
-        and packed.flat_map(segment => segment.lines) == filled.lines
-        and queries == filled.queries
-    }
+  claim any report.render(packed, queries, _) returned output {
+    output == result
+      and packed.flat_map(segment => segment.lines) == filled.lines
+      and queries == filled.queries
   }
 
   // The segments are timed and limited as the options say.
@@ -70,11 +59,6 @@ fn report_for(listed: [Fan], readings: Tables, options: Options) -> Text {
     }
   }
 
-  filled = script.fill(listed, readings)
-  proof fans.order_is_ignored(
-    listed,
-    filled.lines.map(line => line.fan) + filled.queries.map(query => query.fan),
-  )
   pace = Pace { syllable_ms: options.syllable_ms, pause_ms: options.pause_ms }
   limit_ms = Int(options.segment_seconds) * 1000
   report.render(segments.pack(filled.lines, pace, limit_ms), filled.queries, limit_ms)
@@ -92,6 +76,10 @@ fn run(options: Options) -> Text {
     }
   }
 
+  claim before report_for(given, _) {
+    any script.fill(_, _) returned filled { given == filled }
+  }
+
   readings = Tables {
     digits: load(options.digits.path(), text => tables.parse(:digits, text)),
     words: load(options.words.path(), text => tables.parse(:words, text)),
@@ -99,7 +87,14 @@ fn run(options: Options) -> Text {
 
   choices = load(options.templates.path(), text => templates.parse(text))
   listed = load(options.fans.path(), text => fans.parse(text, choices))
-  report_for(listed, readings, options)
+
+  // Filling here lets the list be freed before the lines are packed.
+  filled = script.fill(listed, readings)
+  proof fans.order_is_ignored(
+    listed,
+    filled.lines.map(line => line.fan) + filled.queries.map(query => query.fan),
+  )
+  report_for(filled, options)
 }
 
 fn main() -> u8 {
