@@ -6,6 +6,10 @@ The spec doesn't settle these. Each says what the program does for now.
 - **Are ㅋㅋ, ㅠㅠ and faces made of letters, such as T_T or ෆ, decorations?** A performer may read them
   out, so they count as words. A name that ends in one is queried unless the words table lists it.
 - **Are + and # ever read out, as in C++?** They count as decorations. The fan's `reading` overrides that.
+- **Is a mark that changes the last character a trailing decoration?** It counts as part of that
+  character, so it can change how the name is read. An accent, or a mark from an alphabet such as the
+  Tibetan ones in Lunaྀི, makes another foreign word, which needs its own entry. The marks that turn
+  7 into 7️⃣, or ㊗ into ㊗️, make it an emoji, which is skipped.
 - **What makes two rows the same fan?** Their `id`. Two fans may share a nickname, and both are thanked.
 - **Should a name be queried if only its beginning is unknown, as in Zxq공주?** It goes in the script,
   since its particle is certain.
@@ -21,6 +25,7 @@ The spec doesn't settle these. Each says what the program does for now.
 ## Other rules
 - Decorations are spaces, punctuation, symbols, emoji (keycaps such as 1️⃣ too), underlines and invisible
   characters. Symbols that may be spoken, such as %, ②, ⓐ, Ⅱ and ㎏, count as words.
+- A symbol that's newer than the machine's Python counts as a word, unless it's an emoji.
 - The particle is written after the whole nickname, decorations included.
 - A name whose final sound is unknown is queried even if its template has no particle. So is an empty one.
 - A foreign word is looked up whole, ignoring case, width and font. Only spaces, underscores and Hangul
@@ -35,4 +40,4 @@ The spec doesn't settle these. Each says what the program does for now.
 - A queried fan still takes a turn at the templates, so answering a query changes nobody else's line.
 - A mistake in any file stops the run before anything is printed. Mistakes include two readings for one
   entry, an entry that no name could match, a kind with no template, a particle typed in only one form
-  straight after `{name}`, and a line break or control character in a nickname.
+  after `{name}` with no space or word between, and a line break or control character in a nickname.

@@ -52,21 +52,44 @@ the familiar `이/`. Longer ones build on these, as in `{name:이라/라}고`.
 NOTES.md says how words and numbers are looked up, and what counts as a decoration.
 
 ## What's proved
-- Each fan that was read from the list gets one line or one query, never both. It's a line exactly when
-  their name's final sound is known. Packing keeps every line, once and in order.
+The proofs start from the rows that the CSV reader returns, and from what Python says each character
+is. They end at the bytes that are written to standard output, and cover the runs that finish.
+
+- **Each fan appears once.** Every id in the rows gets exactly one line or one query, with that row's
+  nickname, and nobody else gets any. It's a line exactly when the name's final sound is known.
+- Merging refuses the rows only if one has no id, has a control character or a line break, or disagrees
+  with another. It keeps a reading from any of a fan's rows, and the order in which fans first appear.
+  Fans of a kind take its templates in turn.
 - A line is the template with the nickname copied in byte for byte, followed by the particle's form for
-  that final sound.
+  the final sound.
+- **A final sound is never guessed.** It's that of the fan's own reading, or else of the name's last
+  Hangul syllable, the words table's entry for the whole last word, or the last of the entries that its
+  final number is read by. A number is queried only if one of those entries is missing, or if
+  punctuation joins it to other digits. NOTES.md says which entries those are.
+- A reading ends as its own last syllable does. A line's cue ends in the sound that its particle was
+  chosen for, and a line has no cue only if the name itself ends in a syllable with that sound.
 - Adding characters that Python calls decorations to the end of a name never changes its final sound, or
   whether that's known.
-- A final sound is never guessed. It comes from the fan's own reading, the name's last Hangul syllable,
-  the words table's entry for the last word or, after a digit, an entry in the digits table.
-- By the estimate of syllables, a segment fits its limit unless it's a single line, and it only ends when
-  the next line wouldn't fit.
+- A line's syllables are those of its name, its particle and its template's words. A word counts as its
+  reading does, or one for each letter if it has none, and no Hangul is left out.
+- At the pace that the options give, a segment fits its limit unless it's a single line, and it only
+  ends when the next line wouldn't fit. How long a performer really takes is an estimate.
+- The report has each line and query once and in order. A header gives its segment's time, rounded up,
+  and says "over the limit" exactly when it is. Once the options are read, the exit code is 0 only if
+  the whole report was written.
+
+## What's checked as it runs
+Each character that Python returns is compared with its code point, to see whether it's a Hangul
+syllable and how it ends. If the two ever disagreed, the program would stop without printing a script.
 
 ## What's only tested
-- The Python, which finds a syllable's ending and says what's a decoration. The tests try all 11,172
-  syllables and every emoji.
-- The particles' spellings, where a name's last word begins, which entries a number is read by, the cues
-  and the count of syllables.
-- Reading the files, merging a fan's repeated rows, and printing. The whole command is compared with a
-  simple model on generated lists, and is run on 40,000 fans.
+- The rest of the Python, which says what's a decoration, a letter or a digit. So it's only tested that
+  decorations change nothing in the text that a fan submits. Every decoration in Unicode 17 is tried
+  after ten kinds of name, and generated runs of them after generated text. The tests also try all
+  11,172 syllables, and that no letter or number of any script is skipped.
+- Reading CSV, the tables and the templates, and that a fan's `reading` is the one typed in their row.
+  The tables' readings are the agency's, and nothing checks that they're right.
+- The particles' spellings, and the cue's text before its last syllable.
+- That a valid set of files is accepted. The whole output, headers included, is compared with a simple
+  model's on generated lists that have repeated ids, kinds and readings. The command is also run on
+  40,000 fans.
