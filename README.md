@@ -84,11 +84,13 @@ syllable and how it ends. If the two ever disagreed, the program would stop with
 
 ## What's only tested
 - The rest of the Python, which says what's a decoration, a letter or a digit. So it's only tested that
-  decorations change nothing in the text that a fan submits. Every decoration in Unicode 17 is tried
-  after ten kinds of name, and generated runs of them after generated text. The tests also try all
-  11,172 syllables, and that no letter or number of any script is skipped.
-- Reading CSV, the tables and the templates, and that a fan's `reading` is the one typed in their row.
-  The tables' readings are the agency's, and nothing checks that they're right.
+  decorations change nothing in the text that a fan submits. Every emoji, space and invisible character,
+  and every unspoken symbol that Python 3.11 knows, is tried after ten kinds of name, and generated runs
+  of them after generated text. The tests also try all 11,172 syllables, and that no visible letter or
+  number of any script is skipped. NOTES.md lists the marks that do change a name's last character.
+- Reading CSV, the tables and the templates, which characters count as line breaks or controls, and that
+  a fan's `kind` and `reading` are those typed in their row. The tables' readings are the agency's, and
+  nothing checks that they're right.
 - The particles' spellings, and the cue's text before its last syllable.
 - That a valid set of files is accepted. The whole output, headers included, is compared with a simple
   model's on generated lists that have repeated ids, kinds and readings. The command is also run on
