@@ -105,7 +105,7 @@ fn main() -> u8 {
     any run(_) returned output { printed == output.bytes }
   }
 
-  claim if result == 0 { run never called or io.write_stdout returned _ }
+  claim if result == 0 { cli.read<Options> failed _ or io.write_stdout returned _ }
 
   options = cli.read<Options>("thanks") catch e { return cli.report(e) }
   output = run(options) catch e {
