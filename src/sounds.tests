@@ -16,6 +16,12 @@ test "a foreign word ends as its reading does" {
   expect sound(each("Moon", "2NE1")) == :known(:consonant)
 }
 
+test "a word finds its own entry in any case, width or font" {
+  tables = Tables { words: samples.entries("kane=케인 kané=카네 ガク=가쿠 ke$ha=케샤 ⓙⓔ=제") }
+  name = each("𝓚𝓪𝓷𝓮\u{301}", "Ｋａｎｅ\u{301}", "ｶﾞｸ", "Ｋｅ＄ｈａ", "Ⓙⓔ")
+  expect tables.final_sound(Glyphs.of(name)) == :known(:vowel)
+}
+
 test "a number ends as its reading does" {
   expect sound(each("민준2", "1004", "Zxq99", "Moon-5")) == :known(:vowel)
   expect sound(each("민지7", "007", "Luna1")) == :known(:rieul)
