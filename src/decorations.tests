@@ -3,21 +3,9 @@
 import random
 import unicode
 import ./glyphs { Glyphs }
-import ./samples
+import ./samples { chars_with }
 import ./sounds { Tables }
 import ./words
-
-fn chars_with(property: Str) -> List<Char> {
-  ranges = unicode.property_ranges(property) else panic("{property} is a property")
-  var chars = List<Char>()
-  for range in ranges.chunks(2) {
-    for code in range[0]..=range[1] {
-      chars.push(Char.of(u32(code)) else panic("{property} has only characters"))
-    }
-  }
-
-  chars
-}
 
 // NOTES.md counts these symbols as words, since a reader would say them.
 fn is_spoken(char: Char) -> Bool {

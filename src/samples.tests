@@ -1,4 +1,5 @@
-// Tables that several modules' tests share.
+// Tables and characters that several modules' tests share.
+import unicode
 import ./glyphs { Glyphs }
 import ./sounds { Reading, Tables }
 
@@ -18,4 +19,16 @@ pub fn tables() -> Tables {
     digits: entries("0=공 1=일 2=이 3=삼 4=사 5=오 6=육 7=칠 8=팔 9=구 10=십 1000=천 1004=천사"),
     words: entries("luna=루나 moon=문 angel=엔젤 me=미 s=에스 2ne1=투애니원 ㅋㅋ=크크"),
   }
+}
+
+pub fn chars_with(property: Str) -> List<Char> {
+  ranges = unicode.property_ranges(property) else panic("{property} is a property")
+  var chars = List<Char>()
+  for range in ranges.chunks(2) {
+    for code in range[0]..=range[1] {
+      chars.push(Char.of(u32(code)) else panic("{property} has only characters"))
+    }
+  }
+
+  chars
 }
