@@ -9,7 +9,7 @@ import ./words
 
 // NOTES.md counts these symbols as words, since a reader would say them.
 fn is_spoken(char: Char) -> Bool {
-  char is '%' | '％' | '‰' | '℃' | '℉'
+  char is '%' | '％' | '﹪' | '‰' | '℃' | '℉'
     or char is '⒜'..='ⓩ' | '⺀'..='⿕' | '㈀'..='㉾' | '㊀'..='㏿' | '🄐'..='🆉'
 }
 
@@ -111,6 +111,8 @@ test "an accent, or a mark from an alphabet, is part of the letter before it" {
   expect tables.final_sound(Glyphs.of("{each("민준", "Moon♡", "3")}{mark}")) == :known(:consonant)
 }
 
+expect samples.tables().final_sound(Glyphs.of("민준･ﾟ✧ﾞ")) == :known(:consonant)
+
 test "an invisible mark after a foreign word isn't part of it" {
   expect samples.tables().final_sound(Glyphs.of("Luna{each("\u{17b5}", "\u{180b}", "\u{2065}")}"))
     == :known(:vowel)
@@ -119,7 +121,8 @@ test "an invisible mark after a foreign word isn't part of it" {
 test "a symbol that may be spoken is queried, and never skipped" {
   tables = samples.tables()
   for char in symbols().filter(is_spoken) {
-    expect tables.final_sound(Glyphs.of("민지{char}")) == :unlisted("{char}")
+    plain = if char is '％' | '﹪' { "%" } else { unicode.lower("{char}") }
+    expect tables.final_sound(Glyphs.of("민지{char}")) == :unlisted(plain)
   }
 }
 
@@ -134,8 +137,11 @@ test "a symbol that Python may not know is skipped or queried" {
 
 test "no letter or number of any script is skipped as a decoration" {
   set_time_limit(120s)
-  visible =
-    (chars_with("L") + chars_with("N")).filter(char => not unicode.is_default_ignorable(char))
+
+  // Unicode calls the half-width forms of kana's two voicing marks letters, but they're marks.
+  visible = (chars_with("L") + chars_with("N")).filter(
+    char => not unicode.is_default_ignorable(char) and char is not 'ﾞ' | 'ﾟ'
+  )
   for chunk in visible.chunks(1000) {
     glyphs = Glyphs.of(chunk.map(char => "{char}").join(" "))
     expect glyphs.count(glyph => glyph.kind is :gap) == chunk.size - 1

@@ -10,11 +10,11 @@ FINAL_RIEUL = "\N{HANGUL JONGSEONG RIEUL}"
 LETTERED_EMOJI = re.compile("[0-9]\ufe0f?\u20e3|[\u2139\u24c2\u3297\u3299\U0001f170\U0001f171\U0001f17e\U0001f17f]\ufe0f")
 
 # The Hangul fillers look blank, though Unicode calls them letters.
-GAP = re.compile(r"[\s_\uff3f\u115f\u1160\u3164\uffa0]")
+GAP = re.compile(r"[\s_\u115f\u1160\u3164]")
 
 # Symbols that a reader would say: percentages, units, letters in circles, brackets or squares, and
 # radicals, which look just like hanja.
-SPOKEN_SYMBOL = re.compile("[%％‰℃℉\u249c-\u24e9\u2e80-\u2fd5\u3200-\u327e\u3280-\u33ff\U0001f110-\U0001f189]")
+SPOKEN_SYMBOL = re.compile("[%‰℃℉\u249c-\u24e9\u2e80-\u2fd5\u3200-\u327e\u3280-\u33ff\U0001f110-\U0001f189]")
 
 # Marks that belong to no alphabet, such as underlines and variation selectors.
 GENERIC_MARK = re.compile(
@@ -36,10 +36,19 @@ def syllable_ending(syllable):
 
 
 def plain_form(char):
-    """Turns Ｌ or 𝓛 into l. A lone jamo stays as it is, since its other form would join its neighbors."""
-    if unicodedata.name(char, "").startswith(("HANGUL", "HALFWIDTH HANGUL")):
+    """Turns Ｌ or 𝓛 into l, and ＄ into $. A mark stays a mark, and a lone jamo doesn't join its neighbors."""
+    style, _, base = unicodedata.decomposition(char).partition(" ")
+    if style in ("<wide>", "<narrow>", "<small>", "<font>"):
+        return plain_form(chr(int(base, 16)))
+    if unicodedata.combining(char) or unicodedata.name(char, "").startswith("HANGUL"):
         return char
-    return unicodedata.normalize("NFKC", char).casefold()
+    letters = unicodedata.normalize("NFKC", char)
+    return (letters if char.isalpha() and letters.isalpha() else char).casefold()
+
+
+def plain_text(text):
+    """Composes the text a second time, since an accent only joins its letter in the plain font."""
+    return unicodedata.normalize("NFC", "".join(map(plain_form, unicodedata.normalize("NFC", text))))
 
 
 def glyph_of(char, follows_letter):
@@ -53,11 +62,9 @@ def glyph_of(char, follows_letter):
     if category.startswith("M"):
         # In Thai or Hindi, a mark is part of the spelling, so dropping it would make another word.
         return Glyph(Kind.letter, char) if follows_letter and not GENERIC_MARK.match(char) else None
-    if category == "Nd" and plain_form(char).isascii():
-        return Glyph(Kind.digit, plain_form(char))
-    if category.startswith("L"):
-        return Glyph(Kind.letter, plain_form(char))
-    if SPOKEN_SYMBOL.match(char):
+    if "0" <= char <= "9":
+        return Glyph(Kind.digit, char)
+    if category.startswith("L") or SPOKEN_SYMBOL.match(char):
         return Glyph(Kind.letter, char)
     if category.startswith(("P", "S")) or (category == "Cn" and EMOJI_BLOCKS.match(char)):
         return Glyph(Kind.ornament, char)
@@ -68,7 +75,7 @@ def glyph_of(char, follows_letter):
 
 def of(text):
     glyphs = []
-    for char in unicodedata.normalize("NFC", LETTERED_EMOJI.sub("*", text)):
+    for char in plain_text(LETTERED_EMOJI.sub("*", text)):
         follows_letter = bool(glyphs) and glyphs[-1].kind == Kind.letter
         if glyph := glyph_of(char, follows_letter):
             glyphs.append(glyph)

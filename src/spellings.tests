@@ -3,6 +3,7 @@
 import unicode
 import ./glyphs { Glyphs }
 import ./samples { chars_with }
+import ./sounds { Tables }
 import ./tables
 import ./words
 
@@ -38,9 +39,8 @@ test "a letter is the same in either case" {
 test "a query is answered by adding the word that it names to the table" {
   for letter in cased + styled_letters + "ガｶ星ㅋﾻ%％".char_list() {
     name = Glyphs.of("민지x{letter}")
-    :unlisted(word) = samples.tables().final_sound(name) else panic("the samples lack that word")
-    var answered = samples.tables()
-    answered.words = tables.parse(:words, "written,reading\n{word},별\n")
+    :unlisted(word) = Tables {}.final_sound(name) else panic("empty tables lack every word")
+    answered = Tables { words: tables.parse(:words, "written,reading\n{word},별\n") }
     expect answered.final_sound(name) == :known(:rieul)
   }
 }
