@@ -74,3 +74,11 @@ test "the cue gives the reading that the particle was chosen for" {
   expect speech("0412 1004 10") == Speech { syllables: 7, cue: "공사일이 천사 십" }
   expect speech("Z.x.q_Moon") == Speech { syllables: 4, cue: "z.x.q 문" }
 }
+
+test "an emoticon isn't read as a number or a letter" {
+  expect sound(each("민지<3", "Luna <333")) == :known(:vowel)
+  expect sound("민지^0^") == :unlisted("^0")
+  expect sound("민지0ㅅ0") == :unlisted("0ㅅ0")
+  expect sound("민준:S") == :unlisted(":s")
+  expect sound("민준S_S") == :unlisted("s_s")
+}
