@@ -1,0 +1,81 @@
+// An emoticon's digit or letter is part of a picture. These tests call the real Python, with tables
+// that list every digit and letter, so that one that's read by mistake has a sound.
+import ./glyphs { Glyphs }
+import ./samples
+import ./sounds { FinalSound, Tables }
+import ./tables
+
+const mouths: List<Text> = ["0", "3", "o", "D", "P", "v", "w", "ω", "д", "ㅅ", "ㅁ", "０", "Ｏ"]
+
+fn listing(words: [Text]) -> Tables {
+  rows = words.map(word => "{word},별\n").join("")
+  Tables { digits: samples.tables().digits, words: tables.parse(:words, "written,reading\n{rows}") }
+}
+
+fn with_alphabet() -> Tables {
+  letters = "abcdefghijklmnopqrstuvwxyzωдㅅㅁㅠㅡ".char_list().map(char => "{char}")
+  listing(letters + ["luna"])
+}
+
+fn faces() -> List<Text> {
+  var faces: List<Text> = [
+    "0_0", "3_3", "T_T", "t__t", "o_O", "0_o", "o_0", "ㅠ_ㅠ", "ㅡ_ㅡ", "<3>",
+  ]
+  for mouth in mouths {
+    for eyes in [":", ";", "=", ":-", ";-", ":'", "^^", ">_", "^_^", "-_-", "："] {
+      faces.push(eyes + mouth)
+    }
+
+    for eye in ["^", "*", "+", "@", "=", "-", "~", "•", "°", "˘", "＾", "･"] {
+      faces.extend(["{eye}{mouth}{eye}", "({eye}{mouth}{eye})"])
+    }
+
+    faces.extend([">{mouth}<", "≧{mouth}≦", "´{mouth}`"])
+    if mouth is not "0" | "3" | "０" { faces.push("0{mouth}0") }
+  }
+
+  faces
+}
+
+const names: List<Text> = ["민지", "민준", "하늘 ", "Luna ", "민지2♡", "민지2 ", ""]
+
+test "a name that ends in a face is queried, and the table can answer that" {
+  (listed, name) = (with_alphabet(), each(names))
+  for face in faces() {
+    glyphs = Glyphs.of(name + face)
+    sound = listed.final_sound(glyphs)
+    expect (face, sound) is (_, :unlisted(_))
+    if sound is :unlisted(word) { expect listing([word]).final_sound(glyphs) == :known(:rieul) }
+  }
+}
+
+test "a typed heart is a decoration" {
+  (listed, name) = (with_alphabet(), each(names + ["Luna", "Zxq", "20"]))
+  for heart in ["<3", "</3", "<333", "<3<3", "＜３", "♡<3", "<3$"] {
+    for tail in ["", "♡", " ~", "7️⃣"] {
+      expect listed.final_sound(Glyphs.of(name + heart + tail))
+        == listed.final_sound(Glyphs.of(name))
+    }
+  }
+}
+
+test "a number or an initial that's no face is still read" {
+  (ending, expected) = each(
+    ("-3", FinalSound.known(:consonant)),
+    ("(3)", :known(:consonant)),
+    ("★3★", :known(:consonant)),
+    ("^32^", :known(:vowel)),
+    ("<32", :known(:vowel)),
+    (":2", :known(:vowel)),
+    ("10_0", :known(:consonant)),
+    ("_K", :known(:rieul)),
+    (" J_K", :known(:rieul)),
+    (":Luna", :known(:rieul)),
+    ("^o^Luna 2", :known(:vowel)),
+    (":3.10", :unlisted("3.10")),
+    ("<3.10", :unlisted("3.10")),
+    ("-3-2", :unlisted("3-2")),
+    ("0.0.2", :unlisted("0.0.2")),
+  )
+  expect with_alphabet().final_sound(Glyphs.of("민지{ending}")) == expected
+}
