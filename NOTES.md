@@ -3,8 +3,10 @@
 ## Open questions
 The spec doesn't settle these. Each says what the program does for now.
 
-- **Are ㅋㅋ, ㅠㅠ and faces made of letters, such as T_T or ෆ, decorations?** A performer may read them
-  out, so they count as words. A name that ends in one is queried unless the words table lists it.
+- **Are ㅋㅋ, ㅠㅠ and faces made of letters or digits, such as T_T, :D, ^0^ or ෆ, decorations?** A
+  performer may read them out, so they count as words. A name that ends in one is queried unless the words
+  table lists it. So is 민지-3-, though 민지-3 ends in a number. A face that isn't recognized, such as x3,
+  is read as any other word or number.
 - **Are + and # ever read out, as in C++?** They count as decorations. The fan's `reading` overrides that.
 - **Is a mark that changes the last character a trailing decoration?** It counts as part of that
   character, so it can change how the name is read. An accent, or a mark from an alphabet such as the
@@ -23,8 +25,8 @@ The spec doesn't settle these. Each says what the program does for now.
 6. A segment never runs over its time, unless it's a single line that's too long for any segment.
 
 ## Other rules
-- Decorations are spaces, punctuation, symbols, emoji (keycaps such as 1️⃣ too), underlines and invisible
-  characters. Symbols that may be spoken, such as %, ②, ⓐ, Ⅱ and ㎏, count as words.
+- Decorations are spaces, punctuation, symbols, emoji (keycaps such as 1️⃣ too), the typed heart <3,
+  underlines and invisible characters. Symbols that may be spoken, such as %, ②, ⓐ, Ⅱ and ㎏, count as words.
 - A symbol that's newer than the machine's Python counts as a word, unless it's an emoji.
 - The particle is written after the whole nickname, decorations included.
 - A name whose final sound is unknown is queried even if its template has no particle. So is an empty one.

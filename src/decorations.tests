@@ -90,6 +90,12 @@ test "no run of decorations changes how any text is read" (
   // This makes an emoji of the name's last letter, which the next test covers.
   if run.starts_with("\u{fe0f}") and emoji_letters.any(letter => name.ends_with(letter)) { return }
 
+  // This closes a face, such as -3-, which is queried. emoticons.tests covers that.
+  (plain, fancy) = (Glyphs.of(name), Glyphs.of(name + run))
+  if fancy.get(plain.size) is some(next) and next.kind is :letter and next.text is "-" | "~" | ">" {
+    return
+  }
+
   expect reads_alike(samples.tables(), name, name + run)
 }
 

@@ -9,12 +9,12 @@ const mouths: List<Text> = ["0", "3", "o", "D", "P", "v", "w", "ω", "д", "ㅅ"
 
 fn listing(words: [Text]) -> Tables {
   rows = words.map(word => "{word},별\n").join("")
-  Tables { digits: samples.tables().digits, words: tables.parse(:words, "written,reading\n{rows}") }
+  Tables { words: tables.parse(:words, "written,reading\n{rows}") }
 }
 
 fn with_alphabet() -> Tables {
   letters = "abcdefghijklmnopqrstuvwxyzωдㅅㅁㅠㅡ".char_list().map(char => "{char}")
-  listing(letters + ["luna"])
+  Tables { ..listing(letters + ["luna"]), digits: samples.tables().digits }
 }
 
 fn faces() -> List<Text> {
@@ -71,6 +71,8 @@ test "a number or an initial that's no face is still read" {
     ("_K", :known(:rieul)),
     (" J_K", :known(:rieul)),
     (":Luna", :known(:rieul)),
+    ("^^ㅠㅠ", :unlisted("ㅠㅠ")),
+    ("2️⃣K", :known(:rieul)),
     ("^o^Luna 2", :known(:vowel)),
     (":3.10", :unlisted("3.10")),
     ("<3.10", :unlisted("3.10")),

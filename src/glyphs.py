@@ -27,6 +27,20 @@ INVISIBLE = re.compile("[\u17b4\u17b5\u180b-\u180f\u2065\ufff0-\ufff8\U000e0000-
 # unicodedata calls an emoji unassigned if it's newer than Python, as 🩷 is for 3.11.
 EMOJI_BLOCKS = re.compile("[\U0001f000-\U0001faff]")
 
+# What follows is searched for in the glyphs' text, which is plain and has one character for each.
+WORD_PART = r"[^\W_가-힣]"
+HEART = "</?3+"
+MOUTH = "[03a-zα-ωа-яㄱ-ㅣ]"
+FACES = [
+    f"<3>|-{MOUTH}-|~{MOUTH}~",  # These need both sides, or -3 would be a face.
+    f"(?:[:;=^>*+@°•・˘´≧]|-_-)[-_']?{MOUTH}",  # :D, ^0^ and >_o
+    f"(?<!{WORD_PART})(?:(?P<eye>{MOUTH})_+(?P=eye)|[0o](?:_|(?![03]){MOUTH})[0o])",  # T_T and 0ㅅ0
+]
+
+# This leaves alone a word that goes on, as in :Luna, and a number, as in :3.10.
+ENDS_HERE = rf"(?!{WORD_PART}|(?:(?!{HEART})[^\w\s])*[0-9])"
+PICTURE = re.compile(f"(?:{'|'.join(FACES)}|(?P<heart>{HEART})){ENDS_HERE}")
+
 
 def syllable_ending(syllable):
     _initial, _vowel, *final = unicodedata.normalize("NFD", syllable)
@@ -75,8 +89,13 @@ def glyph_of(char, follows_letter):
 
 def of(text):
     glyphs = []
-    for char in plain_text(LETTERED_EMOJI.sub("*", text)):
+    for char in plain_text(LETTERED_EMOJI.sub("#", text)):
         follows_letter = bool(glyphs) and glyphs[-1].kind == Kind.letter
         if glyph := glyph_of(char, follows_letter):
             glyphs.append(glyph)
+
+    # A heart is skipped. A face is one word, so that its mouth isn't read as a number or a letter.
+    for found in PICTURE.finditer("".join(glyph.text for glyph in glyphs)):
+        kind = Kind.ornament if found["heart"] else Kind.letter
+        glyphs[found.start() : found.end()] = [Glyph(kind, char) for char in found[0]]
     return glyphs
