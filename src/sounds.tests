@@ -82,3 +82,8 @@ test "an emoticon isn't read as a number or a letter" {
   expect sound("민준:S") == :unlisted(":s")
   expect sound("민준S_S") == :unlisted("s_s")
 }
+
+test "a unit or a lost character isn't skipped for what comes before it" {
+  end = each("1000$", "$1000", "1000°", "1000‱", "℡", "\u{fffd}")
+  expect sound("민지{end}♡") == :unlisted(end)
+}
