@@ -132,6 +132,31 @@ test "a symbol that may be spoken is queried, and never skipped" {
   }
 }
 
+// These two take their symbols from Unicode, and not from a list like the code's.
+test "a symbol that stands for letters, digits or a percentage is queried, unless it's an emoji" {
+  (tables, emoji) = (samples.tables(), Set.of(chars_with("Emoji")))
+  spelled = symbols().filter(char => {
+    unicode.nfkc("{char}").chars.any(part => unicode.is_letter(part) or part is '0'..='9' | '%')
+  })
+
+  for char in spelled + "٪؉؊‱".char_list() {
+    if emoji.has(char) or is_new(char) { continue }
+    expect (char, tables.final_sound(Glyphs.of("민지2{char}"))) is (_, :unlisted(_))
+  }
+}
+
+test "a number with a currency or a degree sign is queried, but the sign alone is a decoration" {
+  tables = samples.tables()
+  number = each("7", "20", "1,000", "3.10")
+  for sign in chars_with("Sc").filter(char => not is_new(char)) + ['°'] {
+    for amount in ["{number}{sign}", "{sign}{number}", "{number}{sign}{number}"] {
+      expect (amount, tables.final_sound(Glyphs.of("민지 {amount}♡"))) is (_, :unlisted(_))
+    }
+
+    expect reads_alike(tables, "민지{number}♡", "민지{number}♡{sign}")
+  }
+}
+
 // Which of the two it is depends on Python's version.
 test "a symbol that Python may not know is skipped or queried" {
   tables = samples.tables()
