@@ -26,7 +26,9 @@ The spec doesn't settle these. Each says what the program does for now.
 
 ## Other rules
 - Decorations are spaces, punctuation, symbols, emoji (keycaps such as 1️⃣ too), the typed heart <3,
-  underlines and invisible characters. Symbols that may be spoken, such as %, ②, ⓐ, Ⅱ and ㎏, count as words.
+  underlines and invisible characters. Symbols that may be spoken, such as %, ②, ⓐ, Ⅱ, № and ㎏, count as
+  words. So does U+FFFD, which stands for a lost character, and a number with a currency or a degree
+  sign, such as 100$, $100 or 100°.
 - A symbol that's newer than the machine's Python counts as a word, unless it's an emoji.
 - The particle is written after the whole nickname, decorations included.
 - A name whose final sound is unknown is queried even if its template has no particle. So is an empty one.

@@ -11,7 +11,13 @@ import ./words
 fn is_spoken(char: Char) -> Bool {
   char is '%' | '％' | '﹪' | '‰' | '℃' | '℉'
     or char is '⒜'..='ⓩ' | '⺀'..='⿕' | '㈀'..='㉾' | '㊀'..='㏿' | '🄐'..='🆉'
+    or char is '‱' | '\u{609}' | '\u{60a}' | '\u{66a}' | '\u{fdfc}' | '\u{fffd}' | '㆖'..='㆟'
+    or "₨℀℁℅℆№℠℡℻🆐🈀🈰🈱".contains("{char}")
+    or char is '🈐'..='🈙' | '🈛'..='🈮' | '🈻'..='🉈'
 }
+
+// After a number, these are spoken too. A test below tries each of them there.
+const signs: List<Text> = texts(chars_with("Sc").filter(char => not is_new(char)) + ['°'])
 
 // These symbols are newer than Python 3.11, and aren't emoji.
 fn is_new(char: Char) -> Bool {
@@ -60,7 +66,8 @@ test "no decoration changes how any kind of name is read" {
     "별♡",
     "",
   )
-  decorations = families.flat_map(family => family)
+  var decorations = families.flat_map(family => family)
+  if name.bytes.last() is some('0'..='9') { decorations.retain(each => not signs.has(each)) }
   expect decorations.filter(decoration => not reads_alike(tables, name, name + decoration)) == []
 }
 
@@ -90,10 +97,14 @@ test "no run of decorations changes how any text is read" (
   // This makes an emoji of the name's last letter, which the next test covers.
   if run.starts_with("\u{fe0f}") and emoji_letters.any(letter => name.ends_with(letter)) { return }
 
-  // This closes a face, such as -3-, which is queried. emoticons.tests covers that.
+  // This closes a face such as -3-, or an amount such as 20$, which other tests expect to be
+  // queried.
   (plain, fancy) = (Glyphs.of(name), Glyphs.of(name + run))
-  if fancy.get(plain.size) is some(next) and next.kind is :letter and next.text is "-" | "~" | ">" {
-    return
+  if fancy.get(plain.size) is some(next) and next.kind is :letter {
+    if next.text is "-" | "~" | ">"
+        or (signs.has(next.text) and plain.last()?.kind is some(:digit)) {
+      return
+    }
   }
 
   expect reads_alike(samples.tables(), name, name + run)
@@ -148,12 +159,12 @@ test "a symbol that stands for letters, digits or a percentage is queried, unles
 test "a number with a currency or a degree sign is queried, but the sign alone is a decoration" {
   tables = samples.tables()
   number = each("7", "20", "1,000", "3.10")
-  for sign in chars_with("Sc").filter(char => not is_new(char)) + ['°'] {
+  for sign in signs {
     for amount in ["{number}{sign}", "{sign}{number}", "{number}{sign}{number}"] {
       expect (amount, tables.final_sound(Glyphs.of("민지 {amount}♡"))) is (_, :unlisted(_))
     }
 
-    expect reads_alike(tables, "민지{number}♡", "민지{number}♡{sign}")
+    if not sign.chars.any(is_spoken) { expect reads_alike(tables, "{number}♡", "{number}♡{sign}") }
   }
 }
 

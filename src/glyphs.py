@@ -12,9 +12,16 @@ LETTERED_EMOJI = re.compile("[0-9]\ufe0f?\u20e3|[\u2139\u24c2\u3297\u3299\U0001f
 # The Hangul fillers look blank, though Unicode calls them letters.
 GAP = re.compile(r"[\s_\u115f\u1160\u3164]")
 
-# Symbols that a reader would say: percentages, units, letters in circles, brackets or squares, and
-# radicals, which look just like hanja.
-SPOKEN_SYMBOL = re.compile("[%‰℃℉\u249c-\u24e9\u2e80-\u2fd5\u3200-\u327e\u3280-\u33ff\U0001f110-\U0001f189]")
+# Symbols that a reader would say, or that stand for a sound.
+SPOKEN_SYMBOL = re.compile(
+    "[%‰‱\u0609\u060a\u066a℃℉"  # percentages and temperatures
+    "₨\ufdfc℀℁℅℆№℠℡℻"  # abbreviations
+    "\u249c-\u24e9\u3196-\u319f\u3200-\u327e\u3280-\u33ff"  # letters in circles, brackets or squares, and units
+    "\U0001f110-\U0001f189\U0001f190\U0001f200\U0001f210-\U0001f219\U0001f21b-\U0001f22e"  # more, but not emoji
+    "\U0001f230\U0001f231\U0001f23b-\U0001f248"
+    "\u2e80-\u2fd5"  # radicals, which look just like hanja
+    "\N{REPLACEMENT CHARACTER}]"  # a character that was lost on the way here
+)
 
 # Marks that belong to no alphabet, such as underlines and variation selectors.
 GENERIC_MARK = re.compile(
@@ -37,9 +44,13 @@ FACES = [
     f"(?<!{WORD_PART})(?:(?P<eye>{MOUTH})_+(?P=eye)|[0o](?:_|(?![03]){MOUTH})[0o])",  # T_T and 0ㅅ0
 ]
 
+# These signs are spoken next to a number, and are decorations anywhere else.
+CURRENCIES = "".join(char for char in map(chr, range(0x20000)) if unicodedata.category(char) == "Sc")
+AMOUNTS = [f"[0-9][{CURRENCIES}°]", f"[{CURRENCIES}°][0-9]+(?:[.,][0-9]+)*"]
+
 # This leaves alone a word that goes on, as in :Luna, and a number, as in :3.10.
 ENDS_HERE = rf"(?!{WORD_PART}|(?:(?!{HEART})[^\w\s])*[0-9])"
-PICTURE = re.compile(f"(?:{'|'.join(FACES)}|(?P<heart>{HEART})){ENDS_HERE}")
+COMPOUND = re.compile(f"(?:{'|'.join(FACES + AMOUNTS)}|(?P<heart>{HEART})){ENDS_HERE}")
 
 
 def syllable_ending(syllable):
@@ -94,8 +105,8 @@ def of(text):
         if glyph := glyph_of(char, follows_letter):
             glyphs.append(glyph)
 
-    # A heart is skipped. A face is one word, so that its mouth isn't read as a number or a letter.
-    for found in PICTURE.finditer("".join(glyph.text for glyph in glyphs)):
+    # A heart is skipped. A face or an amount is one word, so that no part of it is read alone.
+    for found in COMPOUND.finditer("".join(glyph.text for glyph in glyphs)):
         kind = Kind.ornament if found["heart"] else Kind.letter
         glyphs[found.start() : found.end()] = [Glyph(kind, char) for char in found[0]]
     return glyphs
