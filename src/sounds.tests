@@ -87,3 +87,7 @@ test "a unit or a lost character isn't skipped for what comes before it" {
   end = each("1000$", "$1000", "1000°", "1000‱", "℡", "\u{fffd}")
   expect sound("민지{end}♡") == :unlisted(end)
 }
+
+test "a Tibetan mark that decorates a foreign word isn't part of it" {
+  expect sound("Moon\u{f80}\u{f72}") == :known(:consonant)
+}
