@@ -128,6 +128,28 @@ test "an accent, or a mark from an alphabet, is part of the letter before it" {
   expect tables.final_sound(Glyphs.of("{each("민준", "Moon♡", "3")}{mark}")) == :known(:consonant)
 }
 
+test "an alphabet's marks are part of its own words, and decorations after any other" {
+  tables = samples.tables()
+  (script, letter) = each(
+    (unicode.Script.tibetan, "ཀ"),
+    (:thai, "ก"),
+    (:devanagari, "क"),
+    (:bengali, "ক"),
+    (:tamil, "க"),
+    (:sinhala, "ක"),
+    (:hebrew, "ב"),
+    (:javanese, "ꦏ"),
+  )
+
+  for mark in chars_with("M").filter(char => unicode.script(char) == script) {
+    expect tables.final_sound(Glyphs.of("{letter}{mark}"))
+      == :unlisted(unicode.nfc("{letter}{mark}"))
+    for name in ["Moon", "ㅋㅋ", "ガク", "星", "Луна", "민지", "20"] {
+      expect reads_alike(tables, name, "{name}{mark}")
+    }
+  }
+}
+
 expect samples.tables().final_sound(Glyphs.of("민준･ﾟ✧ﾞ")) == :known(:consonant)
 
 test "an invisible mark after a foreign word isn't part of it" {
