@@ -9,9 +9,9 @@ The spec doesn't settle these. Each says what the program does for now.
   is read as any other word or number.
 - **Are + and # ever read out, as in C++?** They count as decorations. The fan's `reading` overrides that.
 - **Is a mark that changes the last character a trailing decoration?** It counts as part of that
-  character, so it can change how the name is read. An accent, or a mark from an alphabet such as the
-  Tibetan ones in Lunaྀི, makes another foreign word, which needs its own entry. The marks that turn
-  7 into 7️⃣, or ㊗ into ㊗️, make it an emoji, which is skipped.
+  character, so it can change how the name is read. An accent that Unicode joins to its letter, as in
+  Rosé, or a mark from the word's own alphabet, makes another foreign word, which needs its own entry.
+  The marks that turn 7 into 7️⃣, or ㊗ into ㊗️, make it an emoji, which is skipped.
 - **What makes two rows the same fan?** Their `id`. Two fans may share a nickname, and both are thanked.
 - **Should a name be queried if only its beginning is unknown, as in Zxq공주?** It goes in the script,
   since its particle is certain.
@@ -29,6 +29,7 @@ The spec doesn't settle these. Each says what the program does for now.
   underlines and invisible characters. Symbols that may be spoken, such as %, ②, ⓐ, Ⅱ, № and ㎏, count as
   words. So does U+FFFD, which stands for a lost character, and a number with a currency or a degree
   sign, such as 100$, $100 or 100°.
+- A mark from another alphabet than its letter's, as in Lunaྀི, is a decoration.
 - A symbol that's newer than the machine's Python counts as a word, unless it's an emoji.
 - The particle is written after the whole nickname, decorations included.
 - A name whose final sound is unknown is queried even if its template has no particle. So is an empty one.

@@ -121,9 +121,9 @@ test "a mark that makes the last character an emoji makes it a decoration" {
   expect tables.final_sound(Glyphs.of("민지7\u{fe0f}\u{20e3}")) == :known(:vowel)
 }
 
-test "an accent, or a mark from an alphabet, is part of the letter before it" {
+test "an accent is part of the letter before it" {
   tables = samples.tables()
-  mark = each("\u{301}", "\u{331}", "\u{f72}")
+  mark = each("\u{301}", "\u{331}")
   expect tables.final_sound(Glyphs.of("Moon{mark}")) is :unlisted(_)
   expect tables.final_sound(Glyphs.of("{each("민준", "Moon♡", "3")}{mark}")) == :known(:consonant)
 }

@@ -76,7 +76,15 @@ def plain_text(text):
     return unicodedata.normalize("NFC", "".join(map(plain_form, unicodedata.normalize("NFC", text))))
 
 
-def glyph_of(char, follows_letter):
+def is_in_spelling(mark, previous):
+    """In Thai or Hindi, dropping a mark would make another word. After another alphabet, it's a decoration."""
+    if previous is None or previous.kind != Kind.letter or GENERIC_MARK.match(mark):
+        return False
+    alphabet, _, _ = unicodedata.name(previous.text, "").partition(" ")
+    return alphabet in unicodedata.name(mark)
+
+
+def glyph_of(char, previous):
     category = unicodedata.category(char)
     if "가" <= char <= "힣":
         return Glyph(Kind.syllable(syllable_ending(char)), char)
@@ -85,8 +93,7 @@ def glyph_of(char, follows_letter):
     if category in ("Cc", "Cf") or (category in ("Mn", "Cn") and INVISIBLE.match(char)):
         return None
     if category.startswith("M"):
-        # In Thai or Hindi, a mark is part of the spelling, so dropping it would make another word.
-        return Glyph(Kind.letter, char) if follows_letter and not GENERIC_MARK.match(char) else None
+        return Glyph(Kind.letter, char) if is_in_spelling(char, previous) else None
     if "0" <= char <= "9":
         return Glyph(Kind.digit, char)
     if category.startswith("L") or SPOKEN_SYMBOL.match(char):
@@ -101,8 +108,7 @@ def glyph_of(char, follows_letter):
 def of(text):
     glyphs = []
     for char in plain_text(LETTERED_EMOJI.sub("#", text)):
-        follows_letter = bool(glyphs) and glyphs[-1].kind == Kind.letter
-        if glyph := glyph_of(char, follows_letter):
+        if glyph := glyph_of(char, glyphs[-1] if glyphs else None):
             glyphs.append(glyph)
 
     # A heart is skipped. A face or an amount is one word, so that no part of it is read alone.
