@@ -58,3 +58,12 @@ test "a nickname can't add a line to the script, or control a terminal" {
     ..,
   }
 }
+
+test "a column is found in any case, and with spaces around its name" {
+  kind = each("kind", "Kind", " kind", "KIND\u{a0}")
+  reading = each("reading", "Reading", " reading", "reading ")
+  choices = templates.parse("{kind},template\n,A\{name}\ngift,G\{name}\n")
+  fans = parse("id,nickname,{kind},{reading},note,Note\n1,민지7,gift,민지세븐,,\n", choices)
+  expect fans.map(fan => fan.template.before) == ["G"]
+  expect fans.map(fan => fan.reading?.text) == ["민지세븐"]
+}
