@@ -36,7 +36,7 @@ most `--segment-seconds` (60). The exit code is 0 even if there are queries, 1 f
 unreadable or has a mistake, 2 for a wrong option, and 3 if the output couldn't be written.
 
 ## The files
-Each is a UTF-8 CSV with a header. Other columns are ignored.
+Each is a UTF-8 CSV with a header, whose names may be in any case. Other columns are ignored.
 
 | File | Columns |
 |-|-|

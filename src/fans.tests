@@ -1,3 +1,5 @@
+import csv
+
 fn parse_rows(rows: Str) -> List<Fan> {
   choices = templates.parse("kind,template\n,A\{name}\n,B\{name}\ngift,G\{name}\n")
   parse("id,nickname,kind,reading\n{rows}", choices)
@@ -66,4 +68,12 @@ test "a column is found in any case, and with spaces around its name" {
   fans = parse("id,nickname,{kind},{reading},note,Note\n1,민지7,gift,민지세븐,,\n", choices)
   expect fans.map(fan => fan.template.before) == ["G"]
   expect fans.map(fan => fan.reading?.text) == ["민지세븐"]
+}
+
+test "two columns that could both be the reading are refused" {
+  choices = templates.parse("template\n\{name}\n")
+  expect parse("id,nickname,reading,Reading\n1,Zxq,,직스\n", choices) fails csv.ParseError {
+    line: 1,
+    kind: :duplicate_column,
+  }
 }

@@ -1,6 +1,7 @@
 // Reads the agency's CSV files, keeping each row's line number for messages.
 import csv
 import system
+import unicode
 
 pub data Mistake { line: Int, message: Text }
 
@@ -11,8 +12,15 @@ pub Mistake is Shown {
 pub fn rows<T: csv.Csv + Owned>(text: Str, optional: [Str] = []) -> List<(Int, T)> {
   var reader = csv.named_reader(text, ','), rows = List<(Int, T)>()
 
+  // Otherwise an optional column that's headed "Reading" would be ignored.
+  columns = csv.column_names<T>()
+  reader.rename_columns(name => {
+    key = unicode.name_key(name)
+    if columns.has(key) { key } else { copy name }
+  })
+
   // Otherwise a list that lacks its header, and has one row, would be taken for an empty list.
-  for column in csv.column_names<T>() {
+  for column in columns {
     if not optional.has(column) and not reader.names.has(column) {
       fail Mistake { line: 1, message: "the header has no column named {column}" }
     }
