@@ -37,6 +37,18 @@ test "a particle in one form is refused behind an emoji or an invisible characte
   }
 }
 
+test "a particle in one form is refused if it drops its 이, or has brackets" {
+  (typed, example) = each(
+    (`{name}란 이름`, `{name:이/}란`),
+    (`{name}다!`, `{name:이/}다`),
+    (`{name}(으)로 결정`, `{name:으로/로}`),
+    (`{name}이랑 가자`, `{name:이랑/랑}`),
+  )
+
+  expect Template.parse(typed, 3) fails Mistake { line: 3, .. }
+  _ = Template.parse(typed, 3) catch e { expect e.message.ends_with("as in {example}") }
+}
+
 expect Template.parse(`{name:이/를}`, 3) fails Mistake {
   line: 3,
   message: "there's no particle 이/를",
