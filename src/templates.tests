@@ -49,6 +49,56 @@ test "a particle in one form is refused if it drops its 이, or has brackets" {
   _ = Template.parse(typed, 3) catch e { expect e.message.ends_with("as in {example}") }
 }
 
+// What Korean puts after 민준 and after 민지, from its grammar and not from the table of particles.
+const alternations = """
+  이/가 은/는 을/를 과/와 아/야 으로/로 이랑/랑 이나/나 이여/여 이라/라 이에요/예요 이었/였
+  이고/고 이며/며 이면/면 이란/란 이든/든 이든지/든지 이든가/든가 이시여/시여 이다/다 이지/지 이죠/죠
+  이니까/니까 이잖아/잖아 이구나/구나 이네요/네요 이래/래 이랍니다/랍니다 이세요/세요
+  """
+
+// Returns the slot that the refusal suggests.
+fn advice(template: Str) -> Text? {
+  _ = Template.parse(template, 1) catch e { return copy try e.message.cut_text("as in ").1 }
+  none
+}
+
+test "every particle in one form is refused, with advice that's right for both kinds of name" {
+  for pair in alternations.words() {
+    (long, some(short)) = pair.cut('/') else panic("a pair has a slash")
+    bracketed = if long.strip_suffix(short) is some(extra) {
+      "({extra}){short}"
+    } else {
+      "{long}({short})"
+    }
+
+    for form in [long, short, bracketed] {
+      for (between, after) in [("", ""), ("", " 왔어"), ("'", "!"), ("♡", "~")] {
+        slot = advice("\{name}{between}{form}{after}") else `{name}`
+        expect filled(slot, "민준", :consonant) == "민준{long}"
+        expect filled(slot, "민지", :vowel) == "민지{short}"
+      }
+    }
+  }
+}
+
+test "a word that's the same after every name is accepted" {
+  word = each(
+    "님",
+    "씨",
+    "도",
+    "의",
+    "에게",
+    "한테",
+    "입니다",
+    "네 집",
+    "고객님",
+    "다운",
+    "지기",
+    " 다 왔어",
+  )
+  expect filled("\{name}{word}", "민준", :consonant) == "민준{word}"
+}
+
 expect Template.parse(`{name:이/를}`, 3) fails Mistake {
   line: 3,
   message: "there's no particle 이/를",
