@@ -47,7 +47,7 @@ Each is a UTF-8 CSV with a header, whose names may be in any case. Other columns
 
 A template has one `{name}`, or one name with a particle, as in `{name:이/가}`. The particles are 이/가,
 은/는, 을/를, 과/와, 이랑/랑, 아/야, 이여/여, 으로/로, 이나/나, 이라/라, 이에요/예요, 이야/야, 이었/였 and
-the familiar `이/`. Longer ones build on these, as in `{name:이라/라}고`.
+the familiar `이/`. Longer ones build on these, as in `{name:이라/라}고` and `{name:이/}란`.
 
 NOTES.md says how words and numbers are looked up, and what counts as a decoration.
 

@@ -25,17 +25,33 @@ pub fn Template.fill(self, nickname: Str, ending: Ending) -> Text {
   "{@before}{nickname}{@particle_after(ending)}{@after}"
 }
 
-// Finds a particle that was typed in one of its forms, which would be wrong for half of the names.
-fn fixed_particle(after: Str) -> Particle? {
+// These take 이 after a consonant, and nothing after a vowel. They only count as a whole word,
+// since some also begin ordinary ones, such as 고객.
+const short_particles = "고 며 면 란 든 든지 든가 시여 다 지 죠 니까 잖아 구나 네요 래 랍니다 세요"
+
+// Finds a particle that was typed in one of its forms, which would be wrong for half of the names,
+// and returns what to write in place of the name and the particle.
+fn slot_for_fixed_particle(after: Str) -> Text? {
   // The glyphs' text is composed, and lacks the invisible characters that could hide a particle.
-  visible = words.text_of(Glyphs.of(after))
+  // Brackets are dropped for the sake of (으)로.
+  visible = words.text_of(Glyphs.of(after)).replace("(", "").replace(")", "")
   (_closing_quotes, rest) = unicode.split_prefix_where(visible, unicode.is_punctuation_or_symbol)
+  (word, _) = unicode.split_prefix_where(rest, unicode.is_letter)
+  short = word.trim_prefix("이")
+  if short_particles.words().has(short) { return "\{name:이/}{short}" }
+
+  // The longest form wins, since 이랑 begins with 이.
+  var slot: Text? = none, longest = 0
   for particle in Particle.all {
-    forms = [particle.after_consonant, particle.after_vowel]
-    if forms.any(form => not form.is_empty() and rest.starts_with(form)) { return particle }
+    for form in [particle.after_consonant, particle.after_vowel] {
+      if form.size > longest and word.starts_with(form) {
+        slot = "\{name:{particle.after_consonant}/{particle.after_vowel}}"
+        longest = form.size
+      }
+    }
   }
 
-  none
+  slot
 }
 
 pub fn Template.parse(text: Str, line: Int) -> Template {
@@ -61,8 +77,7 @@ pub fn Template.parse(text: Str, line: Int) -> Template {
   if forms is some(pair) {
     particle = Particle.from_pair(pair)
     if particle is none { fail Mistake { line, message: "there's no particle {pair}" } }
-  } else if fixed_particle(after) is some(fixed) {
-    example = "\{name:{fixed.after_consonant}/{fixed.after_vowel}}"
+  } else if slot_for_fixed_particle(after) is some(example) {
     fail Mistake { line, message: "a particle after the name needs both forms, as in {example}" }
   }
 
