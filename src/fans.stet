@@ -127,6 +127,17 @@ pub fn parse(text: Str, templates: Map<Text, Choices>) -> List<Fan> {
     }
   }
 
+  // A fan has a reading exactly when one of their rows gives one.
+  claim if succeeds {
+    any sheets.rows<Row>(_, _) returned rows {
+      every fan in result {
+        (fan.reading is not none) == any (_, row) in rows {
+          fan.id == unicode.trim(row.id) and not unicode.trim(row.reading).is_empty()
+        }
+      }
+    }
+  }
+
   typed = sheets.rows<Row>(text, optional: ["kind", "reading"])
   with_templates(roster.merge(typed.map(((line, row)) => (line, row.trimmed()))), templates)
 }

@@ -80,6 +80,13 @@ fn run(options: Options) -> Text {
     any script.fill(_, _) returned filled { given == filled }
   }
 
+  // The script is filled from the fans and the tables just as they were parsed.
+  claim before script.fill(given, used) {
+    (any fans.parse(_, _) returned parsed { given == parsed })
+      and (any tables.parse(kind, _) returned parsed { kind is :digits and used.digits == parsed })
+      and any tables.parse(kind, _) returned parsed { kind is :words and used.words == parsed }
+  }
+
   readings = Tables {
     digits: load(options.digits.path(), text => tables.parse(:digits, text)),
     words: load(options.words.path(), text => tables.parse(:words, text)),

@@ -82,6 +82,12 @@ pub fn fill(fans: [Fan], tables: Tables) -> Script {
       and line.is_timed(ending, tables)
   }
 
+  // A query names the word that's missing, or says that there's no word at all.
+  claim every query in result.queries {
+    final_sound(query.fan, tables)
+      == if query.unlisted is some(word) { :unlisted(word) } else { :silent }
+  }
+
   var lines = List<Line>(), queries = List<Query>()
   for fan in fans {
     match final_sound(fan, tables) {
