@@ -3,16 +3,27 @@
 ## Open questions
 The spec doesn't settle these. Each says what the program does for now.
 
+- **Should a number that's joined to an unlisted word be queried?** The name ends as the digits table
+  says, which suits Luna7. It gives Day6 (데이식스) and Zer0 (제로) the wrong particle until the words
+  table lists them. Querying would stop that, at the cost of an entry for each such name.
+- **Should a symbol that may stand for a sound be queried?** Most are skipped, since they're usually
+  decorations. So C# and A+ end as C and A do, Luna$ as Luna, the masked 김민* as 김민, and 민준 followed
+  by the flag letters 🇱 🇺 🇳 🇦 as 민준. Nothing warns of these, and only the fan's `reading` overrides it.
 - **Are ㅋㅋ, ㅠㅠ and faces made of letters or digits, such as T_T, :D, ^0^ or ෆ, decorations?** A
   performer may read them out, so they count as words. A name that ends in one is queried unless the words
-  table lists it. So is 민지-3-, though 민지-3 ends in a number. A face that isn't recognized, such as x3,
-  is read as any other word or number.
-- **Are + and # ever read out, as in C++?** They count as decorations. The fan's `reading` overrides that.
+  table lists it. A face that isn't recognized, such as x3, is read as any other word or number.
+- **Should a trailing symbol ever send a name to the queries?** It does where it completes a face or an
+  amount, so 민지-3 and 민지7 are read, but 민지-3- and 민지7$ are queried. Skipping it would be a guess.
+- **Is a name that's spelled out, as in L U N A, one word?** It's four, so it ends as A does if the words
+  table lists A.
 - **Is a mark that changes the last character a trailing decoration?** It counts as part of that
   character, so it can change how the name is read. An accent that Unicode joins to its letter, as in
   Rosé, or a mark from the word's own alphabet, makes another foreign word, which needs its own entry.
   The marks that turn 7 into 7️⃣, or ㊗ into ㊗️, make it an emoji, which is skipped.
 - **What makes two rows the same fan?** Their `id`. Two fans may share a nickname, and both are thanked.
+  Ids that differ by an invisible character are two fans. One id with two kinds stops the run.
+- **Should one fan's nickname stop the run, or reverse a line?** A tab or a line break in it stops the
+  run. A right-to-left override (U+202E) is copied as submitted, and can make its line show backwards.
 - **Should a name be queried if only its beginning is unknown, as in Zxq공주?** It goes in the script,
   since its particle is certain.
 
@@ -43,6 +54,9 @@ The spec doesn't settle these. Each says what the program does for now.
 - A line that's too long for any segment has one to itself, which is marked "over the limit".
 - Rows with the same id are one fan, and must agree, though only one of them need have the reading.
 - A queried fan still takes a turn at the templates, so answering a query changes nobody else's line.
+- Only the common particles are recognized when they're typed in one form. Others, and any that follows
+  `{name:이/}`, are printed as they were typed. A word that begins like one, as in `{name}여러분`, needs a
+  space before it.
 - A mistake in any file stops the run before anything is printed. Mistakes include two readings for one
   entry, an entry that no name could match, a kind with no template, a particle typed in only one form
   after `{name}` with no space or word between, and a line break or control character in a nickname.

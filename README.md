@@ -56,10 +56,11 @@ The proofs start from the rows that the CSV reader returns, and from what Python
 is. They end at the bytes that are written to standard output, and cover the runs that finish.
 
 - **Each fan appears once.** Every id in the rows gets exactly one line or one query, with that row's
-  nickname, and nobody else gets any. It's a line exactly when the name's final sound is known.
+  nickname, and nobody else gets any. It's a line exactly when the name's final sound is known, and a
+  query names the word or number that's missing.
 - Merging refuses the rows only if one has no id, has a control character or a line break, or disagrees
-  with another. It keeps a reading from any of a fan's rows, and the order in which fans first appear.
-  Fans of a kind take its templates in turn.
+  with another. It keeps the order in which fans first appear, and a fan has a reading exactly when one
+  of their rows gives one. Fans of a kind take its templates in turn.
 - A line is the template with the nickname copied in byte for byte, followed by the particle's form for
   the final sound.
 - **A final sound is never guessed.** It's that of the fan's own reading, or else of the name's last
@@ -83,15 +84,18 @@ Each character that Python returns is compared with its code point, to see wheth
 syllable and how it ends. If the two ever disagreed, the program would stop without printing a script.
 
 ## What's only tested
-- The rest of the Python, which says what's a decoration, a letter or a digit. So it's only tested that
-  decorations change nothing in the text that a fan submits. Every emoji, space and invisible character,
-  and every unspoken symbol that Python 3.11 knows, is tried after ten kinds of name, and generated runs
-  of them after generated text. The tests also try all 11,172 syllables, and that no visible letter or
-  number of any script is skipped. NOTES.md lists the marks that do change a name's last character.
+- The rest of the Python, which says what's a decoration, a letter or a digit, and finds faces and
+  amounts. So for the text that a fan submits, it's only tested that decorations change nothing, and that
+  nothing spoken is skipped. Every emoji, space and invisible character, and every unspoken symbol that
+  Python 3.11 knows, is tried after ten kinds of name, and generated runs of them after generated text.
+  The tests also try all 11,172 syllables, the letters and numbers of every script, the fonts and widths,
+  every currency and some 500 faces. NOTES.md lists the marks and symbols that do change how a name is
+  read, and those that are skipped though they may have a sound.
 - Reading CSV, the tables and the templates, which characters count as line breaks or controls, and that
   a fan's `kind` and `reading` are those typed in their row. The tables' readings are the agency's, and
   nothing checks that they're right.
-- The particles' spellings, and the cue's text before its last syllable.
+- The particles' spellings, the cue's text before its last syllable, and where the words before the last
+  one begin and end, which affects the timing.
 - That a valid set of files is accepted. The whole output, headers included, is compared with a simple
   model's on generated lists that have repeated ids, kinds and readings. The command is also run on
   40,000 fans.
