@@ -51,6 +51,20 @@ the familiar `이/`. Longer ones build on these, as in `{name:이라/라}고` an
 
 NOTES.md says how words and numbers are looked up, and what counts as a decoration.
 
+## Limits
+These names go in the script with no query, and can get the wrong particle. **A fan's `reading` corrects
+a misread name.**
+
+| Name | How it's read |
+|-|-|
+| Day6 | A word that the words table lacks ends as its final number does, so this ends in 육, and not in 식스. Listing it there corrects it too |
+| C# | Most symbols are skipped, even one that's spoken, so this ends as C does if the words table lists C |
+| 김민* | The mask is skipped too, so this ends as 김민 does, whatever syllable it hides |
+| x3 | A face that isn't recognized is read as any other word or number, so this ends in 삼 |
+
+A right-to-left override (U+202E) in a nickname is printed as it was submitted, and can make the rest of
+its line show backwards. Nothing warns of it, and a `reading` doesn't remove it.
+
 ## What's proved
 The proofs start from the rows that the CSV reader returns, and from what Python says each character
 is. They end at the bytes that are written to standard output, and cover the runs that finish.
