@@ -91,3 +91,12 @@ test "a unit or a lost character isn't skipped for what comes before it" {
 test "a Tibetan mark that decorates a foreign word isn't part of it" {
   expect sound("Moon\u{f80}\u{f72}") == :known(:consonant)
 }
+
+test "a Hangul filler beside a heart, a face or an amount is read as a space" {
+  filler = each("\u{3164}", "\u{ffa0}", "\u{115f}", "\u{1160}")
+  expect sound("민지<3{filler}") == :known(:vowel)
+  expect speech("민지<3{filler}") == Speech { syllables: 2, cue: none }
+  expect sound("민지:3{filler}") == :unlisted(":3")
+  expect sound("민지100${filler}") == :unlisted("100$")
+  expect sound("민지{filler}0_0") == :unlisted("0_0")
+}

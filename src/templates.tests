@@ -49,6 +49,11 @@ test "a particle in one form is refused if it drops its 이, or has brackets" {
   _ = Template.parse(typed, 3) catch e { expect e.message.ends_with("as in {example}") }
 }
 
+expect Template.parse("\{name}다\u{3164}고마워", 3) fails Mistake {
+  line: 3,
+  message: `a particle after the name needs both forms, as in {name:이/}다`,
+}
+
 // What Korean puts after 민준 and after 민지, from its grammar and not from the table of particles.
 const alternations = """
   이/가 은/는 을/를 과/와 아/야 으로/로 이랑/랑 이나/나 이여/여 이라/라 이에요/예요 이었/였
