@@ -64,6 +64,9 @@ test "no decoration changes how any kind of name is read" {
     "ㅋㅋ",
     "Zxq",
     "별♡",
+    "민지<33",
+    "민지:3",
+    "민지20$",
     "",
   )
   var decorations = families.flat_map(family => family)

@@ -1,7 +1,8 @@
 // An emoticon's digit or letter is part of a picture. These tests call the real Python, with tables
 // that list every digit and letter, so that one that's read by mistake has a sound.
+import unicode
 import ./glyphs { Glyphs }
-import ./samples
+import ./samples { chars_with }
 import ./sounds { FinalSound, Tables }
 import ./tables
 
@@ -55,6 +56,28 @@ test "a typed heart is a decoration" {
     for tail in ["", "♡", " ~", "7️⃣"] {
       expect listed.final_sound(Glyphs.of(name + heart + tail))
         == listed.final_sound(Glyphs.of(name))
+    }
+  }
+}
+
+// The letters that Unicode says to show as nothing are the Hangul fillers.
+const blanks: List<Char> =
+  chars_with("White_Space") + chars_with("Default_Ignorable_Code_Point").filter(unicode.is_letter)
+
+test "any blank is read as a space, before, inside or after a heart, a face or an amount" {
+  set_time_limit(120s)
+  listed = with_alphabet()
+  for ending in faces() + ["<3", "</3", "<3<3", "100$", "$100", "$1,000", "20°", "Luna7", "3.10"] {
+    chars = ending.char_list().map(char => "{char}")
+    for at in 0..=chars.size {
+      (before, after) = ("민지" + chars[..at].join(""), chars[at..].join(""))
+      spaced = Glyphs.of("{before} {after}")
+      expected = (listed.final_sound(spaced), listed.speech(spaced))
+      for blank in blanks {
+        name = "{before}{blank}{after}"
+        glyphs = Glyphs.of(name)
+        expect (name, (listed.final_sound(glyphs), listed.speech(glyphs))) == (name, expected)
+      }
     }
   }
 }
