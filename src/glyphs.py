@@ -10,7 +10,7 @@ FINAL_RIEUL = "\N{HANGUL JONGSEONG RIEUL}"
 LETTERED_EMOJI = re.compile("[0-9]\ufe0f?\u20e3|[\u2139\u24c2\u3297\u3299\U0001f170\U0001f171\U0001f17e\U0001f17f]\ufe0f")
 
 # The Hangul fillers look blank, though Unicode calls them letters.
-GAP = re.compile(r"[\s_\u115f\u1160\u3164]")
+BLANK = re.compile(r"[\s\u115f\u1160\u3164]")
 
 # Symbols that a reader would say, or that stand for a sound.
 SPOKEN_SYMBOL = re.compile(
@@ -88,7 +88,9 @@ def glyph_of(char, previous):
     category = unicodedata.category(char)
     if "가" <= char <= "힣":
         return Glyph(Kind.syllable(syllable_ending(char)), char)
-    if GAP.match(char):
+    if BLANK.match(char):
+        return Glyph(Kind.gap, " ")
+    if char == "_":
         return Glyph(Kind.gap, char)
     if category in ("Cc", "Cf") or (category in ("Mn", "Cn") and INVISIBLE.match(char)):
         return None

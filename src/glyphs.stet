@@ -10,6 +10,7 @@ pub type Kind =
   | ornament  // punctuation, a symbol or an emoji
 
 // `text` is in the form that tables are searched by: composed, in lower case and in a plain font.
+// Every blank is an ordinary space there, so that nothing that searches it can tell them apart.
 pub data Glyph { kind: Kind, text: Text }
   // Nothing is proved about Python, so this is checked for each glyph that it returns.
   where hangul.ending_of(text) == if kind is :syllable(ending) { ending } else { none }
