@@ -60,6 +60,10 @@ spec fn has_turn(
     and fan.template == choices[earlier.count(each => each.1.kind == kind) % choices.size]
 }
 
+fn no_template(kind: Str, line: Int) -> Mistake {
+  Mistake { line, message: "there's no template for the kind \"{kind}\"" }
+}
+
 // Fans of one kind take its templates in turn. A fan who'll be queried takes a turn too, so that
 // answering the query doesn't change anyone else's line.
 fn with_templates(rows: [(Int, Row)], templates: Map<Text, Choices>) -> List<Fan> {
@@ -84,8 +88,7 @@ fn with_templates(rows: [(Int, Row)], templates: Map<Text, Choices>) -> List<Fan
       (turns.get(kind) else 0) == rows[..at].count(each => each.1.kind == kind)
     }
 
-    choices = templates.get(row.kind)
-      else fail Mistake { line, message: "there's no template for the kind \"{row.kind}\"" }
+    choices = templates.get(row.kind) else fail no_template(row.kind, line)
     edit turn = turns.get_or_insert(row.kind, 0)
     fans.push(Fan.of(row, line, choices[turn % choices.size]))
     turn += 1
@@ -138,6 +141,21 @@ pub fn parse(text: Str, templates: Map<Text, Choices>) -> List<Fan> {
     }
   }
 
+  // A mistyped kind never goes unnoticed, even on a row whose kind isn't used.
+  claim if succeeds {
+    any sheets.rows<Row>(_, _) returned rows {
+      every (_, row) in rows {
+        unicode.trim(row.kind).is_empty() or templates.has(unicode.trim(row.kind))
+      }
+    }
+  }
+
   typed = sheets.rows<Row>(text, optional: ["kind", "reading"])
-  with_templates(roster.merge(typed.map(((line, row)) => (line, row.trimmed()))), templates)
+  trimmed = typed.map(((line, row)) => (line, row.trimmed()))
+  merged = roster.merge(trimmed)
+  for (line, row) in trimmed {
+    if not row.kind.is_empty() and not templates.has(row.kind) { fail no_template(row.kind, line) }
+  }
+
+  with_templates(merged, templates)
 }

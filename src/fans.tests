@@ -29,9 +29,40 @@ test "a reading on any of a fan's rows is theirs" {
   expect fans.map(fan => fan.reading?.ending) == [:vowel]
 }
 
-test "a fan's rows have to agree" {
+test "a fan has the first kind that their rows name, and takes a turn at no other" {
+  fans = parse_rows("1,가,,\n2,나,,\n1,가,gift,\n3,다,gift,\n3,다,,다아\n4,라,,\n2,나, ,\n")
+  expect fans.map(fan => "{fan.template.before}{fan.id}") == ["G1", "A2", "G3", "B4"]
+}
+
+test "a kind with no template is reported with the line that names it" {
+  (rows, expected) = each(
+    ("1,Zxq,gift,\n1,Zxq,vip,\n", 3),
+    ("1,Zxq,,\n1,Zxq,vip,\n1,Zxq,,직스\n", 3),
+    ("1,Zxq,vip,\n1,Zxq,gift,직스\n", 2),
+  )
+  expect parse_rows(rows) fails Mistake { message: `there's no template for the kind "vip"`, .. }
+  _ = parse_rows(rows) catch Mistake(mistake) { expect mistake.line == expected }
+}
+
+test "the blank kind needs a template only if a fan ends up with it" {
+  choices = templates.parse("kind,template\ngift,G\{name}\n")
+  list = "id,nickname,kind\n1,가,\n1,가,gift\n1,가,\n"
+  expect parse(list, choices).map(fan => fan.template.before) == ["G"]
+  expect parse("{list}2,나,\n2,나,\n", choices) fails Mistake {
+    line: 5,
+    message: `there's no template for the kind ""`,
+  }
+}
+
+test "a bad reading is reported with its own line, whichever row names the kind" {
   expect parse_rows(
-    "1,Zxq,,직스\n{each("1,zxq,,", "1,Zxq,gift,직스", "1,Zxq,,작스")}\n"
+    each("1,Zxq,gift,\n1,Zxq,,zix\n", "1,Zxq,,\n1,Zxq,,zix\n1,Zxq,gift,\n")
+  ) fails Mistake { line: 3, message: "a reading must be whole Hangul syllables" }
+}
+
+test "a fan's rows have to agree on the nickname and the reading" {
+  expect parse_rows(
+    "1,Zxq,,직스\n{each("1,zxq,,", "1,zxq,gift,직스", "1,Zxq,gift,작스", "1,Zxq,,작스")}\n"
   ) fails Mistake { line: 3, message: "fan 1 is on line 2 with different details" }
   expect parse_rows("1,Zxq,,\n1,Zxq2,,직스\n") fails Mistake { line: 3, .. }
 }

@@ -69,6 +69,98 @@ test "a mistake in a file is reported with its place, and no script is printed" 
   })
 }
 
+const one_template = "kind,template\n,\{name:이/가} 최고!\n"
+
+const two_kinds = """
+  kind,template
+  gift,\{name:이/가} 준 선물!
+  gift,"\{name:아/야}, 선물 고마워!"
+  member,새 멤버는 \{name:으로/로} 결정!
+  member,\{name:을/를} 환영해!
+  """
+
+fn run_on(fans: Str, templates: Str) -> CommandResult {
+  write_file("fans.csv", "id,nickname,kind,reading\n{fans}")
+  write_file("templates.csv", templates)
+  write_file("digits.csv", "written,reading\n0,공\n3,삼\n7,칠\n100,백\n")
+  write_file("words.csv", "written,reading\nluna,루나\nmoon,문\n")
+  run_command(files)
+}
+
+test "a name that's padded with a filler is read as with a space, and printed as submitted"
+    with scenarios {
+  fans = """
+    f1,민지<3\u{3164},,
+    f2,Luna<3\u{3164}♡,,
+    f3,민지<3\u{ffa0},,
+    f4,민지3\u{3164},,
+    f5,민지:3\u{3164},,
+    f6,민지100$\u{3164},,
+    f7,민지\u{3164}0_0,,
+    """
+  expected = """
+    Segment 1 of 1 (8.2 s)
+      민지<3\u{3164}가 최고!
+      Luna<3\u{3164}♡가 최고!  [루나]
+      민지<3\u{ffa0}가 최고!
+      민지3\u{3164}이 최고!  [민지 삼]
+
+    Names needing a pronunciation: 3
+      f5: 민지:3\u{3164}  [no reading for :3]
+      f6: 민지100$\u{3164}  [no reading for 100$]
+      f7: 민지\u{3164}0_0  [no reading for 0_0]
+
+    """
+  with_example(() => expect run_on(fans, one_template) == CommandResult { stdout: expected })
+}
+
+test "a fan with two kinds is thanked once, for the first" with scenarios {
+  fans = """
+    f1,민준,gift,
+    f2,하늘,member,
+    f1,민준,member,
+    f3,소라,member,
+    f4,Zxq,gift,
+    f2,하늘,gift,
+    f4,Zxq,member,
+    f5,민지,gift,
+    """
+  expected = """
+    Segment 1 of 1 (9.4 s)
+      민준이 준 선물!
+      새 멤버는 하늘로 결정!
+      소라를 환영해!
+      민지가 준 선물!
+
+    Names needing a pronunciation: 1
+      f4: Zxq  [no reading for zxq]
+
+    """
+  with_example(() => expect run_on(fans, two_kinds) == CommandResult { stdout: expected })
+}
+
+test "a fan's place, kind and reading may each come from another row" with scenarios {
+  fans = "f1,Zxq,,\nf2,민준,gift,\nf1,Zxq,gift,\nf1,Zxq,member,지큐\nf2,민준,,\n"
+  expected = """
+    Segment 1 of 1 (4.8 s)
+      Zxq가 준 선물!  [지큐]
+      민준아, 선물 고마워!
+
+    Names needing a pronunciation: 0
+
+    """
+  with_example(() => expect run_on(fans, two_kinds) == CommandResult { stdout: expected })
+}
+
+test "a fan's second row can't have a mistyped kind or another nickname" with scenarios {
+  with_example(() => {
+    expect run_on("f1,민준,gift,\nf1,민준,membr,\n", two_kinds)
+      == refusal(`fans.csv: line 3: there's no template for the kind "membr"`)
+    expect run_on("f1,민준,gift,\nf1,민지,member,\n", two_kinds)
+      == refusal("fans.csv: line 3: fan f1 is on line 2 with different details")
+  })
+}
+
 test "a time that's out of range is refused" with scenarios {
   option = each("--segment-seconds 0", "--syllable-ms 0", "--pause-ms -1")
   with_example(() => expect run_command("{files} {option}").exit_code == 2)
@@ -112,7 +204,11 @@ table OwnReading | text: Str   | sound: Sound | syllables: Int | note: Str {
   consonant      | "짱"        | :consonant   | 1              | "짱"
 }
 
-type Kind = viewer | gift
+table Kind | text: Str {
+  blank    | ""
+  viewer   | "viewer"
+  gift     | "gift"
+}
 
 // `syllables` counts the words in `before` and `after`, in which Luna is 루나 and 7 is 칠.
 table Phrase | kind: Kind | before: Str | slot: Str | forms: [Str; 3] | after: Str
@@ -122,6 +218,8 @@ table Phrase | kind: Kind | before: Str | slot: Str | forms: [Str; 3] | after: S
   together | :viewer | "Luna도 " | `{name:랑/이랑}` | ["랑", "이랑", "이랑"] | " 가자♡"  | 5
   polite   | :viewer | ""        | `{name}`         | ["", "", ""]           | "님 안녕" | 3
   familiar | :gift   | "우리 "   | `{name:이/}`     | ["", "이", "이"]       | " 최고"   | 4
+  called   | :blank  | ""        | `{name:아/야}`   | ["야", "아", "아"]     | " 안녕"   | 2
+  loved    | :blank  | ""        | `{name:을/를}`   | ["를", "을", "을"]     | " 사랑해" | 3
 }
 
 data Nickname { opening: Decoration?, end: End, closing: List<Decoration> }
@@ -131,15 +229,9 @@ fn Nickname.text(self) -> Text {
 }
 
 // A fan has a first row, and perhaps others. `place` puts each anywhere in the list.
-data Mention { place: u8, gives_reading: Bool, pads_cells: Bool }
+data Mention { place: u8, kind: Kind, gives_reading: Bool, pads_cells: Bool }
 
-data Person {
-  nickname: Nickname,
-  kind: Kind,
-  reading: OwnReading,
-  first: Mention,
-  repeats: List<Mention>,
-}
+data Person { nickname: Nickname, reading: OwnReading, first: Mention, repeats: List<Mention> }
 
 // Returns the rows of the list, as the fan's id and how they're mentioned.
 fn mentions_of(people: [Person]) -> List<(Int, Mention)> {
@@ -159,14 +251,14 @@ fn fans_file(people: [Person]) -> Text {
     pad = if mention.pads_cells { " " } else { "" }
     nickname = person.nickname.text().replace("\"", "\"\"")
     reading = if mention.gives_reading { person.reading.text } else { "" }
-    text.add("{pad}{id},\"{nickname}\",{person.kind.name}{pad},{pad}{reading}\n")
+    text.add("{pad}{id},\"{nickname}\",{mention.kind.text}{pad},{pad}{reading}\n")
   }
 
   text
 }
 
 fn templates_file() -> Text {
-  rows = Phrase.all.map(phrase => "{phrase.kind.name},{phrase.before}{phrase.slot}{phrase.after}\n")
+  rows = Phrase.all.map(phrase => "{phrase.kind.text},{phrase.before}{phrase.slot}{phrase.after}\n")
   "kind,template\n{rows.join("")}"
 }
 
@@ -176,6 +268,9 @@ fn lines_and_queries(people: [Person]) -> (List<ModelLine>, List<Text>) {
   mentions = mentions_of(people)
   var ids = List<Int>(), lines = List<ModelLine>(), queries = List<Text>()
   for (id, _) in mentions { ids.push_unique(id) }
+  kinds = ids.map(
+    id => mentions.first_where(row => row.0 == id and row.1.kind != :blank)?.1.kind else Kind.blank
+  )
   for at, id in ids {
     person = people[id]
     nickname = person.nickname.text()
@@ -191,8 +286,8 @@ fn lines_and_queries(people: [Person]) -> (List<ModelLine>, List<Text>) {
     brackets = if note.is_empty() { "" } else { "  [{note}]" }
 
     if sound is some(known) {
-      phrases = Phrase.all.filter(phrase => phrase.kind == person.kind)
-      phrase = phrases[ids[..at].count(other => people[other].kind == person.kind) % phrases.size]
+      phrases = Phrase.all.filter(phrase => phrase.kind == kinds[at])
+      phrase = phrases[kinds[..at].count(kind => kind == kinds[at]) % phrases.size]
       particle = phrase.forms[Int(known)]
       lines.push(ModelLine {
         printed: "  {phrase.before}{nickname}{particle}{phrase.after}{brackets}\n",
@@ -262,11 +357,20 @@ test "matches the model for every kind of name, listed twice" with scenarios {
       at = people.size
       people.push(Person {
         nickname: Nickname { opening: none, end, closing: [decoration] },
-        kind: if at % 5 < 2 { :gift } else { :viewer },
         reading: OwnReading.all[at % 3],
-        first: Mention { place: u8(at), gives_reading: at % 8 == 0, pads_cells: false },
+        first: Mention {
+          place: u8(at),
+          kind: Kind.all[at % 5 % 3],
+          gives_reading: at % 8 == 0,
+          pads_cells: false,
+        },
         repeats: [
-          Mention { place: u8(at * 7 % 100), gives_reading: at % 8 == 4, pads_cells: true },
+          Mention {
+            place: u8(at * 7 % 100),
+            kind: Kind.all[at / 5 % 3],
+            gives_reading: at % 8 == 4,
+            pads_cells: true,
+          },
         ],
       })
     }

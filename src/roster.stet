@@ -15,18 +15,16 @@ pub fn Row.trimmed(self) -> Row {
   }
 }
 
-// A reading need only be given on one of a fan's rows.
+// A reading need only be given on one of a fan's rows, and their kinds may differ.
 fn Row.agrees_with(self, other: Row) -> Bool {
   @nickname == other.nickname
-    and @kind == other.kind
     and (@reading == other.reading or @reading.is_empty() or other.reading.is_empty())
 }
 
-// Nothing that `row` says is missing from `kept`.
+// Nothing that `row` says of the fan's name is missing from `kept`.
 spec fn covers(kept: Row, row: Row) -> Bool {
   kept.id == row.id
     and kept.nickname == row.nickname
-    and kept.kind == row.kind
     and (row.reading.is_empty() or kept.reading == row.reading)
 }
 
@@ -34,6 +32,16 @@ spec fn ids_by_first_row(rows: [(Int, Row)]) -> [Text] {
   (_, last) = rows.last() else return []
   earlier = ids_by_first_row(rows[..rows.size - 1])
   if earlier.has(last.id) { earlier } else { earlier + [last.id] }
+}
+
+spec fn first_kind(rows: [(Int, Row)], id: Text) -> Text {
+  (_, first) =
+    rows.first_where(((_, row)) => row.id == id and not row.kind.is_empty()) else return ""
+  first.kind
+}
+
+spec fn is_same_but_for_kind(kept: (Int, Row), given: (Int, Row)) -> Bool {
+  kept == (given.0, Row { ..given.1, kind: kept.1.kind })
 }
 
 spec fn can_merge(rows: [(Int, Row)]) -> Bool {
@@ -47,7 +55,8 @@ spec fn can_merge(rows: [(Int, Row)]) -> Bool {
     }
 }
 
-// Returns one row for each fan, who may be listed several times, as when they've sent two gifts.
+// Returns one row for each fan, who may be listed several times, as when they've sent a gift and
+// joined.
 pub fn merge(rows: [(Int, Row)]) -> List<(Int, Row)> {
   claim succeeds == can_merge(rows)
 
@@ -59,18 +68,30 @@ pub fn merge(rows: [(Int, Row)]) -> List<(Int, Row)> {
     }
   }
 
-  // No row is made up, and nothing that a row says is lost.
+  // A fan's kind is the first that their rows name, and is blank only if they name none.
   claim if succeeds {
-    (every kept in result { rows.has(kept) }) and every (_, row) in rows {
-      any (_, kept) in result { covers(kept, row) }
-    }
+    every (_, kept) in result { kept.kind == first_kind(rows, kept.id) }
+  }
+
+  // Apart from kinds, no row is made up, and nothing that a row says is lost.
+  claim if succeeds {
+    (every kept in result {
+      any given in rows { is_same_but_for_kind(kept, given) }
+    })
+      and every (_, row) in rows {
+        any (_, kept) in result { covers(kept, row) }
+      }
   }
 
   var by_id = Map<Text, (Int, Row)>()
   for at, (line, row) in rows {
     invariant can_merge(rows[..at])
     invariant by_id.keys() == ids_by_first_row(rows[..at])
-    invariant every id, kept in by_id { kept.1.id == id and rows[..at].has(kept) }
+    invariant every id, kept in by_id {
+      kept.1.id == id and any given in rows[..at] { is_same_but_for_kind(kept, given) }
+    }
+
+    invariant every id, kept in by_id { kept.1.kind == first_kind(rows[..at], id) }
     invariant every (_, done) in rows[..at] {
       by_id.get(done.id) is some(kept) and covers(kept.1, done)
     }
@@ -88,7 +109,8 @@ pub fn merge(rows: [(Int, Row)]) -> List<(Int, Row)> {
       fail Mistake { line, message: "fan {row.id} is on line {kept.0} with different details" }
     }
 
-    if not row.reading.is_empty() { kept = (line, row) }
+    if kept.1.kind.is_empty() { kept.1.kind = row.kind }
+    if not row.reading.is_empty() { kept = (line, Row { ..row, kind: kept.1.kind }) }
   }
 
   by_id.values()
