@@ -126,7 +126,7 @@ pub fn parse(text: Str, templates: Map<Text, Choices>) -> List<Fan> {
 
   claim if succeeds {
     every fan in result {
-      fan.has_own_glyphs() and sheets.is_one_line(fan.id) and sheets.is_one_line(fan.nickname)
+      fan.has_own_glyphs() and sheets.is_one_line(fan.id) and roster.is_valid_nickname(fan.nickname)
     }
   }
 

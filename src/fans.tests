@@ -1,4 +1,5 @@
 import csv
+import ./samples { chars_with }
 
 fn parse_rows(rows: Str) -> List<Fan> {
   choices = templates.parse("kind,template\n,A\{name}\n,B\{name}\ngift,G\{name}\n")
@@ -62,7 +63,7 @@ test "a bad reading is reported with its own line, whichever row names the kind"
 
 test "a fan's rows have to agree on the nickname and the reading" {
   expect parse_rows(
-    "1,Zxq,,직스\n{each("1,zxq,,", "1,zxq,gift,직스", "1,Zxq,gift,작스", "1,Zxq,,작스")}\n"
+    "1,Zxq,,직스\n{each("1,zxq,,", "1,Zxq\t,,", "1,zxq,gift,직스", "1,Zxq,gift,작스", "1,Zxq,,작스")}\n"
   ) fails Mistake { line: 3, message: "fan 1 is on line 2 with different details" }
   expect parse_rows("1,Zxq,,\n1,Zxq2,,직스\n") fails Mistake { line: 3, .. }
 }
@@ -90,6 +91,23 @@ test "a nickname can't add a line to the script, or control a terminal" {
     line: 2,
     ..,
   }
+}
+
+test "a nickname may have a tab, but no other control character" {
+  expect nicknames("1,\t민지\t하늘\t,,\n2,\"\t\",,\n") == ["\t민지\t하늘\t", "\t"]
+  tab = each("", "\t")
+  for char in chars_with("Cc") + ['\u{2028}', '\u{2029}'] {
+    if char == '\t' { continue }
+    expect parse_rows("1,\"민지{tab}{char}하늘\",,\n") fails Mistake {
+      line: 2,
+      message: "an id or a nickname can't have a line break or a control character",
+    }
+  }
+}
+
+test "a tab is trimmed from an id, and is a mistake inside one" {
+  expect parse_rows("\t1\t,민지,,\n").map(fan => fan.id) == ["1"]
+  expect parse_rows("1\t2,민지,,\n") fails Mistake { line: 2, .. }
 }
 
 test "a column is found in any case, and with spaces around its name" {

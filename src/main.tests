@@ -114,6 +114,21 @@ test "a name that's padded with a filler is read as with a space, and printed as
   with_example(() => expect run_on(fans, one_template) == CommandResult { stdout: expected })
 }
 
+test "a tab in a nickname is read as a space, and printed as submitted" with scenarios {
+  fans = "f1,민준\t,,\nf2,Luna\tMoon,,\nf3,민지<3\t,,\nf4,\t,,\n"
+  expected = """
+    Segment 1 of 1 (6.2 s)
+      민준\t이 최고!
+      Luna\tMoon이 최고!  [루나 문]
+      민지<3\t가 최고!
+
+    Names needing a pronunciation: 1
+      f4: \t  [only decorations]
+
+    """
+  with_example(() => expect run_on(fans, one_template) == CommandResult { stdout: expected })
+}
+
 test "a fan with two kinds is thanked once, for the first" with scenarios {
   fans = """
     f1,민준,gift,
@@ -193,6 +208,8 @@ table Decoration | text: Str {
   emoji          | "👍🏽"
   keycap         | "2️⃣"
   space          | " "
+  tab            | "\t"
+  filler         | "\u{3164}"
   quote          | "\""
   comma          | ","
   invisible      | "\u{200b}"

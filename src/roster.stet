@@ -15,6 +15,9 @@ pub fn Row.trimmed(self) -> Row {
   }
 }
 
+// A tab is read as a space, so it's the one control character that a nickname may have.
+pub fn is_valid_nickname(text: Str) -> Bool { sheets.is_one_line(text.replace("\t", " ")) }
+
 // A reading need only be given on one of a fan's rows, and their kinds may differ.
 fn Row.agrees_with(self, other: Row) -> Bool {
   @nickname == other.nickname
@@ -46,7 +49,7 @@ spec fn is_same_but_for_kind(kept: (Int, Row), given: (Int, Row)) -> Bool {
 
 spec fn can_merge(rows: [(Int, Row)]) -> Bool {
   (every (_, row) in rows {
-    not row.id.is_empty() and sheets.is_one_line(row.id) and sheets.is_one_line(row.nickname)
+    not row.id.is_empty() and sheets.is_one_line(row.id) and is_valid_nickname(row.nickname)
   })
     and every (_, row) in rows {
       every (_, other) in rows {
@@ -97,7 +100,7 @@ pub fn merge(rows: [(Int, Row)]) -> List<(Int, Row)> {
     }
 
     if row.id.is_empty() { fail Mistake { line, message: "the fan has no id" } }
-    if not (sheets.is_one_line(row.id) and sheets.is_one_line(row.nickname)) {
+    if not (sheets.is_one_line(row.id) and is_valid_nickname(row.nickname)) {
       fail Mistake {
         line,
         message: "an id or a nickname can't have a line break or a control character",

@@ -109,7 +109,7 @@ expect Template.parse(`{name:이/를}`, 3) fails Mistake {
   message: "there's no particle 이/를",
 }
 
-expect Template.parse("\{name}\n고마워", 3) fails Mistake { line: 3, .. }
+expect Template.parse("\{name}{each("\n", "\t")}고마워", 3) fails Mistake { line: 3, .. }
 
 test "templates are grouped by kind" {
   by_kind = parse("kind,template\n,\{name} 하나\ngift,\{name} 둘\n,\{name} 셋\n")
