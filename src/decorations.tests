@@ -44,11 +44,59 @@ const families: List<List<Text>> = [
   ["👍🏽", "👩‍👩‍👧", "🇰🇷", "❤️‍🔥", "🏴\u{e0067}\u{e0062}\u{e0073}\u{e0063}\u{e0074}\u{e007f}"],
 ]
 
+const decorations: List<Text> = families.flat_map(family => family)
+
+// Faces and amounts are drawn with symbols like these, and so are the frames around names.
+const sides: List<Text> =
+  texts("!\"#$&'()*+,-./:;<=>?@[\\]^_`\{|}~ °•･˘´≧≦₩€－～＞＄♡★".char_list())
+
 // The cue and the timing mustn't change either.
 fn reads_alike(tables: Tables, name: Str, decorated: Str) -> Bool {
   (plain, fancy) = (Glyphs.of(name), Glyphs.of(decorated))
   tables.final_sound(fancy) == tables.final_sound(plain)
     and tables.speech(fancy) == tables.speech(plain)
+}
+
+// Faces and amounts are told from the plain text, which spellings.tests checks, and never from the
+// kinds that the code gives it.
+fn plain_text(text: Str) -> Text { words.text_of(Glyphs.of(text)) }
+
+fn is_mouth(char: Char) -> Bool {
+  char is '0' | '3' | 'a'..='z' | 'α'..='ω' | 'а'..='я' | 'ㄱ'..='ㅣ'
+}
+
+// Returns the symbols that would complete a face, as in -3-, or an amount, as in 20$.
+fn completions(name: Str) -> Set<Text> {
+  plain = plain_text(name)
+  var symbols = Set<Text>()
+  if plain.char_list().last_items(2) is [eye, mouth] and eye is '-' | '~' and is_mouth(mouth) {
+    symbols.add("{eye}")
+  }
+
+  if plain.ends_with("<3") { symbols.add(">") }
+
+  // The 3s of a typed heart are no number.
+  (stem, threes) = unicode.split_suffix_where(plain, char => char == '3')
+  is_heart = not threes.is_empty() and (stem.ends_with("<") or stem.ends_with("</"))
+  if plain.bytes.last() is some('0'..='9') and not is_heart { symbols.extend(signs) }
+  symbols
+}
+
+// Returns the decorations that are handled wrongly after the name. One that completes a face or an
+// amount has to be queried, since the sample tables list none. Any other has to change nothing.
+fn misread_closings(tables: Tables, name: Str, closings: [Text]) -> List<Text> {
+  (plain, completing) = (Glyphs.of(name), completions(name))
+  (sound, speech) = (tables.final_sound(plain), tables.speech(plain))
+  closings.filter(closing => {
+    fancy = Glyphs.of(name + closing)
+    if not completing.is_empty()
+        and Glyphs.of(closing).first() is some(first)
+        and completing.has(first.text) {
+      return tables.final_sound(fancy) is not :unlisted(_)
+    }
+
+    tables.final_sound(fancy) != sound or tables.speech(fancy) != speech
+  })
 }
 
 test "no decoration changes how any kind of name is read" {
@@ -64,14 +112,14 @@ test "no decoration changes how any kind of name is read" {
     "ㅋㅋ",
     "Zxq",
     "별♡",
+    "민지<3",
     "민지<33",
+    "민지-3",
     "민지:3",
     "민지20$",
     "",
   )
-  var decorations = families.flat_map(family => family)
-  if name.bytes.last() is some('0'..='9') { decorations.retain(each => not signs.has(each)) }
-  expect decorations.filter(decoration => not reads_alike(tables, name, name + decoration)) == []
+  expect misread_closings(tables, name, decorations) == []
 }
 
 table End | text: Str {
@@ -82,6 +130,10 @@ table End | text: Str {
   accent  | " Rose\u{301}"
   hindi   | "कमी"
   number  | "2000"
+  joined  | "Luna"
+  initial | "S"
+  digit   | "3"
+  digits  | "300"
 }
 
 test "no run of decorations changes how any text is read" (
@@ -100,17 +152,14 @@ test "no run of decorations changes how any text is read" (
   // This makes an emoji of the name's last letter, which the next test covers.
   if run.starts_with("\u{fe0f}") and emoji_letters.any(letter => name.ends_with(letter)) { return }
 
-  // This closes a face such as -3-, or an amount such as 20$, which other tests expect to be
-  // queried.
-  (plain, fancy) = (Glyphs.of(name), Glyphs.of(name + run))
-  if fancy.get(plain.size) is some(next) and next.kind is :letter {
-    if next.text is "-" | "~" | ">"
-        or (signs.has(next.text) and plain.last()?.kind is some(:digit)) {
-      return
-    }
-  }
+  tables = samples.tables()
+  expect misread_closings(tables, name, [run]) == []
 
-  expect reads_alike(samples.tables(), name, name + run)
+  // A random run would seldom match a symbol that's before the last word.
+  for side in sides {
+    opened = start + side + end.text
+    expect (opened, misread_closings(tables, opened, [side + run])) == (opened, [])
+  }
 }
 
 const emoji_letters: List<Text> = ["ℹ", "Ⓜ", "㊗", "㊙", "🅰", "🅱", "🅾", "🅿"]
