@@ -162,6 +162,64 @@ test "no run of decorations changes how any text is read" (
   }
 }
 
+// Says whether the decorations before a name make a face of it, as in :D, or an amount, as in $20.
+fn opens_face_or_amount(opening: Str, name: Str) -> Bool {
+  (left, right) = (plain_text(opening), plain_text(name))
+  if right.chars.all(char => char is '0'..='9' | '.') and signs.any(sign => left.ends_with(sign)) {
+    return true
+  }
+
+  [mouth] = right.char_list() else return false
+  is_mouth(mouth)
+    and eyes.words().any(eye => ["", "-", "_", "'"].any(nose => left.ends_with(eye + nose)))
+}
+
+const eyes = ": ; = ^ > * + @ ° • ・ ˘ ´ ≧ -_-"
+
+// Returns the names that are handled wrongly, of those that the opening and each closing make.
+fn misread_frames(
+  tables: Tables,
+  start: Str,
+  name: Str,
+  opening: Str,
+  closings: [Text],
+) -> List<Text> {
+  opened = start + opening + name
+  is_right = if opens_face_or_amount(opening, name) {
+    tables.final_sound(Glyphs.of(opened)) is :unlisted(_)
+  } else {
+    reads_alike(tables, start + name, opened)
+  }
+
+  if not is_right { return [opened] }
+  misread_closings(tables, opened, closings).map(closing => opened + closing)
+}
+
+test "no frame of common symbols changes how a name is read" {
+  set_time_limit(120s)
+  tables = samples.tables()
+  name = each("Luna Me Luna7 2NE1 Луна ㅋㅋ 星 별 S ω ㅋ 0 7 30 300 3.10".words().list())
+  for outer in sides {
+    expect misread_frames(tables, "민지", name, outer, sides) == []
+    for inner in sides {
+      expect misread_frames(tables, "", name, outer + inner, [inner + outer]) == []
+    }
+  }
+
+  expect misread_frames(tables, "", name, "-_-", sides) == []
+}
+
+// Unicode puts a closing bracket just after its opening one.
+test "no decoration on both sides changes how a name is read" {
+  set_time_limit(120s)
+  tables = samples.tables()
+  name = each("Luna", "S", "300", "하늘")
+  for at, opening in decorations {
+    closings = decorations[at..].first_items(2)
+    expect misread_frames(tables, "", name, opening, closings) == []
+  }
+}
+
 const emoji_letters: List<Text> = ["ℹ", "Ⓜ", "㊗", "㊙", "🅰", "🅱", "🅾", "🅿"]
 
 test "a mark that makes the last character an emoji makes it a decoration" {

@@ -114,6 +114,38 @@ test "a name that's padded with a filler is read as with a space, and printed as
   with_example(() => expect run_on(fans, one_template) == CommandResult { stdout: expected })
 }
 
+test "a framed name gets its line, and a face is queried" with scenarios {
+  fans = "f1,~Luna~,,\nf2,-Moon-,,\nf3,민지~300~,,\nf4,민지-3,,\nf5,민지-3-,,\n"
+  expected = """
+    Segment 1 of 1 (8.4 s)
+      ~Luna~가 최고!  [루나]
+      -Moon-이 최고!  [문]
+      민지~300~이 최고!  [민지 삼백]
+      민지-3이 최고!  [민지 삼]
+
+    Names needing a pronunciation: 1
+      f5: 민지-3-  [no reading for -3-]
+
+    """
+  with_example(() => expect run_on(fans, one_template) == CommandResult { stdout: expected })
+}
+
+test "a name between signs gets its line, and an amount is queried" with scenarios {
+  fans = "f1,✧˖°Luna°˖✧,,\nf2,$Moon$,,\nf3,민지7,,\nf4,민지7$,,\nf5,$100,,\n"
+  expected = """
+    Segment 1 of 1 (6.0 s)
+      ✧˖°Luna°˖✧가 최고!  [루나]
+      $Moon$이 최고!  [문]
+      민지7이 최고!  [민지 칠]
+
+    Names needing a pronunciation: 2
+      f4: 민지7$  [no reading for 7$]
+      f5: $100  [no reading for $100]
+
+    """
+  with_example(() => expect run_on(fans, one_template) == CommandResult { stdout: expected })
+}
+
 test "a tab in a nickname is read as a space, and printed as submitted" with scenarios {
   fans = "f1,민준\t,,\nf2,Luna\tMoon,,\nf3,민지<3\t,,\nf4,\t,,\n"
   expected = """
