@@ -206,7 +206,12 @@ test "no frame of common symbols changes how a name is read" {
     }
   }
 
-  expect misread_frames(tables, "", name, "-_-", sides) == []
+  // A face has at most one nose.
+  for eye in eyes.words() {
+    for nose in ["", "-", "_", "'", "--", "__", "''"] {
+      expect misread_frames(tables, "", name, eye + nose, [nose + eye]) == []
+    }
+  }
 }
 
 // Unicode puts a closing bracket just after its opening one.
