@@ -1,7 +1,12 @@
 # Notes
 
 ## Open questions
-None.
+Each says what the program does for now.
+
+- **Is a typed heart a decoration when a foreign word follows it directly?** `<3민지` and `<3 Luna` are
+  read, but `<3Luna` is queried as 3luna, since its 3 may begin the word.
+- **Should the blank Braille pattern (U+2800) be read as a space too?** It's a symbol, so it's skipped at
+  the end of a name, but two foreign words with one between them are looked up as one.
 
 ## Rules that always hold
 1. Every fan appears exactly once, in the script or in the query list, however many kinds their rows name.
@@ -24,8 +29,8 @@ None.
 - ㅋㅋ, ㅠㅠ and faces made of letters or digits, such as T_T, :D, ^0^ or ෆ, are words. A name that ends in
   one is queried unless the words table lists it. A face that isn't recognized is read as any other word
   or number.
-- A tab or a Hangul filler (U+3164, U+FFA0, U+115F or U+1160) in a nickname is read as a space, and
-  printed as it was submitted.
+- A Hangul filler (U+3164, U+FFA0, U+115F or U+1160) in a nickname or a template is read as a space, and
+  printed as it was submitted. So is a tab in a nickname.
 - An accent that Unicode joins to its letter, as in Rosé, or a mark from the word's own alphabet, makes
   another foreign word, which needs its own entry. The marks that turn 7 into 7️⃣, or ㊗ into ㊗️, make it
   an emoji, which is skipped.

@@ -45,6 +45,8 @@ Each is a UTF-8 CSV with a header, whose names may be in any case. Other columns
 | Digits | `written`, which is a number, and its `reading` in Hangul |
 | Words | `written`, which is one foreign word, and its `reading` in Hangul |
 
+Rows with one `id` are one fan, who is thanked once, for the first `kind` that their rows name.
+
 A template has one `{name}`, or one name with a particle, as in `{name:이/가}`. The particles are 이/가,
 은/는, 을/를, 과/와, 이랑/랑, 아/야, 이여/여, 으로/로, 이나/나, 이라/라, 이에요/예요, 이야/야, 이었/였 and
 the familiar `이/`. Longer ones build on these, as in `{name:이라/라}고` and `{name:이/}란`.
@@ -72,9 +74,11 @@ is. They end at the bytes that are written to standard output, and cover the run
 - **Each fan appears once.** Every id in the rows gets exactly one line or one query, with that row's
   nickname, and nobody else gets any. It's a line exactly when the name's final sound is known, and a
   query names the word or number that's missing.
-- Merging refuses the rows only if one has no id, has a control character or a line break, or disagrees
-  with another. It keeps the order in which fans first appear, and a fan has a reading exactly when one
-  of their rows gives one. Fans of a kind take its templates in turn.
+- Merging refuses the rows only if one has no id, has a line break or a control character other than a
+  tab in its nickname, or gives its id a second nickname or reading. It keeps the order in which fans first
+  appear, and gives each the first kind that their rows name. A fan has a reading exactly when one of
+  their rows gives one.
+- Fans of a kind take its templates in turn, and a list is refused if any row names a kind that has none.
 - A line is the template with the nickname copied in byte for byte, followed by the particle's form for
   the final sound.
 - **A final sound is never guessed.** It's that of the fan's own reading, or else of the name's last
@@ -101,15 +105,18 @@ syllable and how it ends. If the two ever disagreed, the program would stop with
 - The rest of the Python, which says what's a decoration, a letter or a digit, and finds faces and
   amounts. So for the text that a fan submits, it's only tested that decorations change nothing, and that
   nothing spoken is skipped. Every emoji, space and invisible character, and every unspoken symbol that
-  Python 3.11 knows, is tried after ten kinds of name, and generated runs of them after generated text.
-  The tests also try all 11,172 syllables, the letters and numbers of every script, the fonts and widths,
-  every currency and some 500 faces. NOTES.md lists the marks and symbols that do change how a name is
-  read, and those that are skipped though they may have a sound.
+  Python 3.11 knows, is tried after fifteen kinds of name and on both sides of four. Pairs of common
+  symbols are tried around sixteen, and generated runs of decorations after generated text. Where a symbol
+  makes a face or an amount, by the tests' own rule, the name has to be queried. The tests also try all
+  11,172 syllables, the letters and numbers of every script, the fonts and widths, every currency, and
+  some 500 faces, with each blank in each place. NOTES.md lists the marks and symbols that do change how
+  a name is read, and those that are skipped though they may have a sound.
 - Reading CSV, the tables and the templates, which characters count as line breaks or controls, and that
   a fan's `kind` and `reading` are those typed in their row. The tables' readings are the agency's, and
   nothing checks that they're right.
 - The particles' spellings, the cue's text before its last syllable, and where the words before the last
   one begin and end, which affects the timing.
-- That a valid set of files is accepted. The whole output, headers included, is compared with a simple
-  model's on generated lists that have repeated ids, kinds and readings. The command is also run on
-  40,000 fans.
+- That a valid set of files is accepted, as when no fan is left with a blank kind that has no template,
+  and that a mistake is reported with the right line. The whole output, headers included, is compared with
+  a simple model's on generated lists that have repeated ids, readings and several kinds for one fan. The
+  command is also run on 40,000 fans.
