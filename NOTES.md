@@ -3,18 +3,22 @@
 ## Open questions
 Each says what the program does for now.
 
-- **Is a typed heart a decoration when a foreign word follows it directly?** `<3민지` and `<3 Luna` are
-  read, but `<3Luna` is queried as 3luna, since its 3 may begin the word.
-- **Should the blank Braille pattern (U+2800) be read as a space too?** It's a symbol, so it's skipped at
-  the end of a name, but two foreign words with one between them are looked up as one.
+- **Is a typed heart a decoration before a word that begins with a digit?** Its 3 may begin a number, so
+  `<32NE1` is still read as 32NE1, and doesn't match a row for 2NE1.
+- **Should a book's row with a reading and no nickname be a mistake?** It answers the fans whose nickname
+  is empty, or just the one with its id.
 
 ## Rules that always hold
 1. Every fan appears exactly once, in the script or in the query list, however many kinds their rows name.
 2. A fan's nickname is spelled just as they submitted it.
 3. The particle after a name fits the name's final sound.
-4. Decorations at the end of a name, visible or not, never change its particle.
+4. Decorations at the end of a name, visible or not, never change its particle. In the book, a name of
+   decorations alone is all of its characters, so ♡♡ and ♡♡♡ are two names.
 5. A name whose final sound is unknown is queried, and never given a guessed one.
 6. A segment never runs over its time, unless it's a single line that's too long for any segment.
+7. Adding queries never loses or changes anything in the book, and always leaves it readable. Two runs at
+   once neither lose nor double a row.
+8. Once an added row's reading is filled in, the fans it was added for are in the script with that reading.
 
 ## Other rules
 - Decorations are spaces, punctuation, symbols, emoji (keycaps such as 1️⃣ too), the typed heart <3,
@@ -24,13 +28,14 @@ Each says what the program does for now.
 - Any other symbol is skipped, even if it may stand for a sound. So A+ ends as A does, Luna$ as Luna, and
   민준 followed by the flag letters 🇱 🇺 🇳 🇦 as 민준.
 - Decorations around a name, as in `~Luna~` or `$Moon$`, don't change how it's read.
+- A typed heart directly before a letter is a decoration, so `<3Luna` is read as `♡Luna` is.
 - A symbol that completes a face or an amount is part of it, and no decoration. So 민지-3 and 민지7 are
   read, but 민지-3- and 민지7$ are queried.
 - ㅋㅋ, ㅠㅠ and faces made of letters or digits, such as T_T, :D, ^0^ or ෆ, are words. A name that ends in
   one is queried unless the words table lists it. A face that isn't recognized is read as any other word
   or number.
-- A Hangul filler (U+3164, U+FFA0, U+115F or U+1160) in a nickname or a template is read as a space, and
-  printed as it was submitted. So is a tab in a nickname.
+- A Hangul filler (U+3164, U+FFA0, U+115F or U+1160) or the blank Braille pattern (U+2800) in a nickname
+  or a template is read as a space, and printed as it was submitted. So is a tab in a nickname.
 - An accent that Unicode joins to its letter, as in Rosé, or a mark from the word's own alphabet, makes
   another foreign word, which needs its own entry. The marks that turn 7 into 7️⃣, or ㊗ into ㊗️, make it
   an emoji, which is skipped.
@@ -64,3 +69,12 @@ Each says what the program does for now.
   entry, an entry that no name could match, two nicknames or two readings for one id, a particle typed in
   only one form after `{name}` with no space or word between, and a line break or a control character in
   an id, a nickname or a template. Of those three, only a nickname may have a tab inside it.
+- A row of the book matches a whole name, ignoring case, width, font and the decorations at either end.
+  Those inside it count, so Dark_Star, Dark Star and DarkStar are three names.
+- A fan's own reading comes first, then the book's row with their id, then its row with none, and then the
+  tables. A row with a blank reading answers nothing and hides nothing, but isn't added again.
+- Two readings in the book for one name and id are a mistake, which is reported with both lines. As in the
+  tables, readings that differ only by spaces are the same. Spaces around an id or a reading are dropped.
+- A book that exists needs its header, so an empty file is a mistake even with `--add-queries`.
+- `--add-queries` creates a missing book even if there are no queries, but doesn't create its folder.
+- An added row ends as the book's first line does, in CR LF or LF. A new book has LF.
