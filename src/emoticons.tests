@@ -60,9 +60,11 @@ test "a typed heart is a decoration" {
   }
 }
 
-// The letters that Unicode says to show as nothing are the Hangul fillers.
-const blanks: List<Char> =
-  chars_with("White_Space") + chars_with("Default_Ignorable_Code_Point").filter(unicode.is_letter)
+// The letters that Unicode says to show as nothing are the Hangul fillers. U+2800 is the blank
+// Braille pattern.
+const blanks: List<Char> = chars_with("White_Space")
+  + chars_with("Default_Ignorable_Code_Point").filter(unicode.is_letter)
+  + ['\u{2800}']
 
 test "any blank is read as a space, before, inside or after a heart, a face or an amount" {
   set_time_limit(120s)

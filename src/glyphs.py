@@ -9,8 +9,8 @@ FINAL_RIEUL = "\N{HANGUL JONGSEONG RIEUL}"
 # Keycaps such as 1️⃣, and the few other emoji that Unicode builds on a digit or a letter.
 LETTERED_EMOJI = re.compile("[0-9]\ufe0f?\u20e3|[\u2139\u24c2\u3297\u3299\U0001f170\U0001f171\U0001f17e\U0001f17f]\ufe0f")
 
-# The Hangul fillers look blank, though Unicode calls them letters.
-BLANK = re.compile(r"[\s\u115f\u1160\u3164]")
+# The Hangul fillers and the empty Braille pattern look blank, though Unicode calls them letters and a symbol.
+BLANK = re.compile(r"[\s\u115f\u1160\u3164\u2800]")
 
 # Symbols that a reader would say, or that stand for a sound.
 SPOKEN_SYMBOL = re.compile(

@@ -49,7 +49,7 @@ test "a particle in one form is refused if it drops its 이, or has brackets" {
   _ = Template.parse(typed, 3) catch e { expect e.message.ends_with("as in {example}") }
 }
 
-expect Template.parse("\{name}다\u{3164}고마워", 3) fails Mistake {
+expect Template.parse("\{name}다{each("\u{3164}", "\u{2800}")}고마워", 3) fails Mistake {
   line: 3,
   message: `a particle after the name needs both forms, as in {name:이/}다`,
 }
