@@ -60,6 +60,23 @@ test "a typed heart is a decoration" {
   }
 }
 
+test "a typed heart directly before a letter is read as any other heart is" {
+  (listed, start) = (with_alphabet(), each("", "민지", "Luna ", "★"))
+  following: List<Text> = [
+    "Luna", "Ｌｕｎａ<3", "Luna7", "Zxq", "Zxq공주", "K", "ㅠㅠ", "星", "Луна",
+  ]
+  for heart in ["<3", "</3", "<333", "<3<3", "＜３"] {
+    for word in following + faces().filter(face => unicode.is_letter(face.char_list()[0])) {
+      (typed, drawn) = (Glyphs.of("{start}{heart}{word}"), Glyphs.of("{start}♡{word}"))
+      expect (word, listed.final_sound(typed)) == (word, listed.final_sound(drawn))
+      expect (word, listed.speech(typed)) == (word, listed.speech(drawn))
+    }
+  }
+}
+
+// Like any symbol, a heart doesn't end a word.
+expect with_alphabet().final_sound(Glyphs.of("Zxq<3Luna")) == :unlisted("zxq<3luna")
+
 // The letters that Unicode says to show as nothing are the Hangul fillers. U+2800 is the blank
 // Braille pattern.
 const blanks: List<Char> = chars_with("White_Space")
@@ -91,6 +108,8 @@ test "a number or an initial that's no face is still read" {
     ("★3★", :known(:consonant)),
     ("^32^", :known(:vowel)),
     ("<32", :known(:vowel)),
+    ("<332", :known(:vowel)),
+    ("<32K", :unlisted("32k")),
     (":2", :known(:vowel)),
     ("10_0", :known(:consonant)),
     ("_K", :known(:rieul)),
@@ -101,6 +120,7 @@ test "a number or an initial that's no face is still read" {
     ("^o^Luna 2", :known(:vowel)),
     (":3.10", :unlisted("3.10")),
     ("<3.10", :unlisted("3.10")),
+    ("<3:0", :unlisted("3:0")),
     ("-3-2", :unlisted("3-2")),
     ("0.0.2", :unlisted("0.0.2")),
   )

@@ -37,6 +37,7 @@ EMOJI_BLOCKS = re.compile("[\U0001f000-\U0001faff]")
 # What follows is searched for in the glyphs' text, which is plain and has one character for each.
 WORD_PART = r"[^\W_가-힣]"
 HEART = "</?3+"
+HEART_BEFORE_LETTER = re.compile(f"{HEART}(?![0-9])(?={WORD_PART})")
 MOUTH = "[03a-zα-ωа-яㄱ-ㅣ]"
 FACES = [
     f"<3>|-{MOUTH}-|~{MOUTH}~",  # These need both sides, or -3 would be a face.
@@ -107,14 +108,24 @@ def glyph_of(char, previous):
     return Glyph(Kind.letter, char)
 
 
+def set_kind(glyphs, found, kind):
+    glyphs[found.start() : found.end()] = [Glyph(kind, char) for char in found[0]]
+
+
 def of(text):
     glyphs = []
     for char in plain_text(LETTERED_EMOJI.sub("#", text)):
         if glyph := glyph_of(char, glyphs[-1] if glyphs else None):
             glyphs.append(glyph)
 
+    # These hearts are hidden from the next search, where the 3 of <3T_T would keep T_T from being a face.
+    def hide_heart(found):
+        set_kind(glyphs, found, Kind.ornament)
+        return "♡" * len(found[0])
+
+    plain = HEART_BEFORE_LETTER.sub(hide_heart, "".join(glyph.text for glyph in glyphs))
+
     # A heart is skipped. A face or an amount is one word, so that no part of it is read alone.
-    for found in COMPOUND.finditer("".join(glyph.text for glyph in glyphs)):
-        kind = Kind.ornament if found["heart"] else Kind.letter
-        glyphs[found.start() : found.end()] = [Glyph(kind, char) for char in found[0]]
+    for found in COMPOUND.finditer(plain):
+        set_kind(glyphs, found, Kind.ornament if found["heart"] else Kind.letter)
     return glyphs

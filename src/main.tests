@@ -82,7 +82,7 @@ const two_kinds = """
 fn run_on(fans: Str, templates: Str) -> CommandResult {
   write_file("fans.csv", "id,nickname,kind,reading\n{fans}")
   write_file("templates.csv", templates)
-  write_file("digits.csv", "written,reading\n0,공\n3,삼\n7,칠\n100,백\n")
+  write_file("digits.csv", "written,reading\n0,공\n1,일\n2,이\n3,삼\n6,육\n7,칠\n100,백\n")
   write_file("words.csv", "written,reading\nluna,루나\nmoon,문\n")
   run_command(files)
 }
@@ -156,6 +156,29 @@ test "a tab in a nickname is read as a space, and printed as submitted" with sce
 
     Names needing a pronunciation: 1
       f4: \t  [only decorations]
+
+    """
+  with_example(() => expect run_on(fans, one_template) == CommandResult { stdout: expected })
+}
+
+test "a typed heart before a word is skipped, and a blank Braille pattern is a space"
+    with scenarios {
+  fans = """
+    f1,<3Luna<3,,
+    f2,<3Zxq,,
+    f3,Luna\u{2800}Moon,,
+    f4,민지1\u{2800}2,,
+    f5,민지<3\u{2800},,
+    """
+  expected = """
+    Segment 1 of 1 (8.6 s)
+      <3Luna<3가 최고!  [루나]
+      Luna\u{2800}Moon이 최고!  [루나 문]
+      민지1\u{2800}2가 최고!  [민지 일 이]
+      민지<3\u{2800}가 최고!
+
+    Names needing a pronunciation: 1
+      f2: <3Zxq  [no reading for zxq]
 
     """
   with_example(() => expect run_on(fans, one_template) == CommandResult { stdout: expected })
