@@ -26,6 +26,14 @@ pub fn without_trailing_decorations(glyphs: [Glyph]) -> [Glyph] {
   glyphs[..start_of_last_run(glyphs, is_decoration)]
 }
 
+pub fn without_outer_decorations(glyphs: [Glyph]) -> [Glyph] {
+  without_leading_decorations(without_trailing_decorations(glyphs))
+}
+
+fn without_leading_decorations(glyphs: [Glyph]) -> [Glyph] {
+  glyphs[(glyphs.find_where(glyph => not is_decoration(glyph)) else glyphs.size)..]
+}
+
 // Returns the word that `glyphs` ends with: a run of Hangul, or a run of letters and digits. An
 // ornament between letters doesn't split them, or Ke$ha would be read as if it were "ha".
 pub fn last_word(glyphs: [Glyph]) -> [Glyph] {
@@ -53,7 +61,7 @@ pub fn last_word(glyphs: [Glyph]) -> [Glyph] {
   }
 
   run = glyphs[start_of_last_run(glyphs, glyph => glyph.kind is :letter | :digit | :ornament)..]
-  run[(run.find_where(glyph => not is_decoration(glyph)) else run.size)..]
+  without_leading_decorations(run)
 }
 
 pub spec fn spoken(glyphs: [Glyph]) -> [Glyph] {

@@ -1,0 +1,115 @@
+// The book of names, which keeps the readings of whole names from one stream to the next.
+import csv
+import unicode
+import ./fans { Fan }
+import ./glyphs { Glyph, Glyphs }
+import ./sheets { Mistake }
+import ./sounds { Reading }
+import ./tables
+import ./words
+
+// What's compared of a nickname. One that has only decorations is compared just as it was typed.
+type Name = spoken(Text) | decorations(Text)
+
+fn Name.of(nickname: Str, glyphs: [Glyph]) -> Name {
+  trimmed = words.without_outer_decorations(glyphs)
+  if trimmed.is_empty() { :decorations(nickname) } else { :spoken(words.text_of(trimmed)) }
+}
+
+// Whom a row is for. With a blank id, that's every fan who has the name.
+data Owner { name: Name, id: Text }
+
+// `reading` is none while the row is unanswered.
+data Entry { owner: Owner, reading: Reading?, line: Int }
+
+data Row { nickname: Text, reading: Text, id: Text = "" }
+Row is csv.Csv
+
+fn Entry.of(row: Row, line: Int) -> Entry {
+  nickname = row.nickname.strip_prefix("'") else row.nickname
+  reading = unicode.trim(row.reading)
+  Entry {
+    owner: Owner { name: Name.of(nickname, Glyphs.of(nickname)), id: unicode.trim(row.id) },
+    reading: if reading.is_empty() { none } else { tables.parse_reading(reading, line) },
+    line,
+  }
+}
+
+// Keeps one row for each owner, which is an answered one if they have any.
+pub type Book { entries: Map<Owner, Entry> }
+
+spec fn all_agree(entries: [Entry]) -> Bool {
+  every entry in entries {
+    every other in entries {
+      entry.owner != other.owner
+        or entry.reading is none
+        or other.reading is none
+        or entry.reading == other.reading
+    }
+  }
+}
+
+spec fn is_kept(entry: Entry, by_owner: Map<Owner, Entry>) -> Bool {
+  by_owner.get(entry.owner) is some(kept)
+    and (entry.reading is none or kept.reading == entry.reading)
+}
+
+fn Book.of(entries: [Entry]) -> Book {
+  claim succeeds == all_agree(entries)
+
+  // **No answer is lost,** even beside an unanswered row, and none is made up.
+  claim if succeeds {
+    (every entry in entries { is_kept(entry, result.entries) })
+      and every owner, kept in result.entries { kept.owner == owner and entries.has(kept) }
+  }
+
+  var by_owner = Map<Owner, Entry>()
+  for at, entry in entries {
+    invariant all_agree(entries[..at])
+    invariant every done in entries[..at] { is_kept(done, by_owner) }
+    invariant every owner, kept in by_owner { kept.owner == owner and entries[..at].has(kept) }
+
+    edit kept = by_owner.get_or_insert(entry.owner, entry)
+    if kept.reading is none {
+      kept = entry
+    } else if entry.reading is not none and entry.reading != kept.reading {
+      fail Mistake {
+        line: entry.line,
+        message: "this name has a different reading on line {kept.line}",
+      }
+    }
+  }
+
+  Book { entries: by_owner }
+}
+
+pub fn parse(text: Str) -> Book {
+  Book.of(sheets.rows<Row>(text, optional: ["id"]).map(((line, row)) => Entry.of(row, line)))
+}
+
+// A fan's own reading comes first, then the row with their id, and then the row with none.
+spec fn Book.reading_for(self, fan: Fan) -> Reading? {
+  if fan.reading is some(own) { return own }
+  name = Name.of(fan.nickname, fan.glyphs)
+  if @entries.get(Owner { name, id: fan.id })?.reading is some(personal) { return personal }
+  @entries.get(Owner { name, id: "" })?.reading
+}
+
+// Each fan has the reading that's due to them, and nothing else about the list has changed.
+pub spec fn Book.has_answered(self, listed: [Fan], answered: [Fan]) -> Bool {
+  answered.size == listed.size
+    and every at, fan in listed { answered[at] == Fan { ..fan, reading: @reading_for(fan) } }
+}
+
+pub fn Book.answer(self, edit fans: [Fan]) {
+  claim @has_answered(old fans, fans)
+
+  if @entries.is_empty() { return }
+  for edit fan in fans {
+    if fan.reading is not none { continue }
+    name = Name.of(fan.nickname, fan.glyphs)
+    fan.reading = @reading(name, fan.id) else @reading(name, "")
+  }
+}
+
+fn Book.reading(self, name: Name, id: Str) -> Reading? { @entries.get(Owner { name, id })?.reading }
