@@ -4,6 +4,7 @@
 import cli
 import io
 import system
+import ./book { Book }
 import ./fans { Fan }
 import ./report
 import ./roster { Row }
@@ -22,6 +23,7 @@ data Options {
   templates: cli.File,             // columns: template, and optionally kind
   digits: cli.File,                // how numbers are read. Columns: written, reading
   words: cli.File,                 // how foreign words are read. Columns: written, reading
+  names: cli.File?,                // the book of names. Columns: nickname, reading, optionally id
   segment_seconds: Positive = 60,  // the longest that a segment may take
   syllable_ms: Positive = 200,     // the time to read one syllable
   pause_ms: u32 = 1000,            // the pause after each line
@@ -35,6 +37,8 @@ fn load<T: Owned, E: Shown>(path: Path, parse: fn(Str) -> T fails E) -> T {
   text = io.read_text(path) catch e { fail Unreadable { message: e.unquoted() } }
   parse(text) catch e { fail Unreadable { message: "{path}: {e}" } }
 }
+
+fn load_book(path: Path) -> Book { load(path, text => book.parse(text)) }
 
 // **Each row's fan has exactly one line or query, with the row's nickname,** and nobody else has
 // any.
@@ -80,9 +84,16 @@ fn run(options: Options) -> Text {
     any script.fill(_, _) returned filled { given == filled }
   }
 
-  // The script is filled from the fans and the tables just as they were parsed.
+  // The script is filled from the fans and the tables just as they were parsed, except for the
+  // readings that a book gives.
   claim before script.fill(given, used) {
-    (any fans.parse(_, _) returned parsed { given == parsed })
+    (any fans.parse(_, _) returned parsed {
+      if options.names is none {
+        given == parsed
+      } else {
+        any load_book(_) returned names { names.has_answered(parsed, given) }
+      }
+    })
       and (any tables.parse(kind, _) returned parsed { kind is :digits and used.digits == parsed })
       and any tables.parse(kind, _) returned parsed { kind is :words and used.words == parsed }
   }
@@ -93,7 +104,8 @@ fn run(options: Options) -> Text {
   }
 
   choices = load(options.templates.path(), text => templates.parse(text))
-  listed = load(options.fans.path(), text => fans.parse(text, choices))
+  var listed = load(options.fans.path(), text => fans.parse(text, choices))
+  if options.names is some(file) { load_book(file.path()).answer(edit listed) }
 
   // Filling here lets the list be freed before the lines are packed.
   filled = script.fill(listed, readings)

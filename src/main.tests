@@ -79,11 +79,15 @@ const two_kinds = """
   member,\{name:을/를} 환영해!
   """
 
-fn run_on(fans: Str, templates: Str) -> CommandResult {
+fn write_inputs(fans: Str, templates: Str) {
   write_file("fans.csv", "id,nickname,kind,reading\n{fans}")
   write_file("templates.csv", templates)
   write_file("digits.csv", "written,reading\n0,공\n1,일\n2,이\n3,삼\n6,육\n7,칠\n100,백\n")
   write_file("words.csv", "written,reading\nluna,루나\nmoon,문\n")
+}
+
+fn run_on(fans: Str, templates: Str) -> CommandResult {
+  write_inputs(fans, templates)
   run_command(files)
 }
 
@@ -228,6 +232,118 @@ test "a fan's second row can't have a mistyped kind or another nickname" with sc
       == refusal(`fans.csv: line 3: there's no template for the kind "membr"`)
     expect run_on("f1,민준,gift,\nf1,민지,member,\n", two_kinds)
       == refusal("fans.csv: line 3: fan f1 is on line 2 with different details")
+  })
+}
+
+const reading_book = "{files} --names names.csv"
+
+// The book is missing if `names` is none.
+fn with_book(fans: Str, names: Str?, scene: fn()) {
+  with_example(() => {
+    write_inputs(fans, one_template)
+    if names is some(text) { write_file("names.csv", text) }
+    scene()
+  })
+}
+
+test "the book answers whole names, however they're typed" with scenarios {
+  fans = """
+    f1,민준ෆ,,
+    f2,★XXSHADOWXX♡,,
+    f3,ｘＸＳｈａｄｏｗＸｘ,,
+    f4,♡♡♡,,
+    f5,♡♡,,
+    f6,7살,,
+    f7,민지 7살,,
+    f8,DarkStar,,
+    """
+  names = """
+    nickname,reading,id
+    민준ෆ,민준,
+    xXShadowXx,섀도,
+    ♡♡♡,하트,
+    7살,일곱살,
+    Dark_Star,다크스타,
+    """
+  expected = """
+    Segment 1 of 1 (12.6 s)
+      민준ෆ이 최고!  [민준]
+      ★XXSHADOWXX♡가 최고!  [섀도]
+      ｘＸＳｈａｄｏｗＸｘ가 최고!  [섀도]
+      ♡♡♡가 최고!  [하트]
+      7살이 최고!  [일곱살]
+      민지 7살이 최고!  [민지 칠 살]
+
+    Names needing a pronunciation: 2
+      f5: ♡♡  [only decorations]
+      f8: DarkStar  [no reading for darkstar]
+
+    """
+  with_book(
+    fans,
+    names,
+    () => expect run_command(reading_book) == CommandResult { stdout: expected },
+  )
+}
+
+test "a fan's reading outranks the book's rows, which outrank the tables" with scenarios {
+  fans = """
+    f1,Jean,,지안
+    f2,Jean♡,,
+    f3,Jean,,
+    f4,Jean,,
+    f5,Qwz,,
+    f6,Day6,,
+    f7,민준(본계),,
+    f8,Luna,,
+    """
+  names = """
+    nickname,reading,id
+    Jean,,
+    Jean,진,
+    Jean,제인,f1
+    jean,장,f2
+    Jean,,f4
+    Zxq,지큐,f5
+    Day6,데이식스,
+    DAY6★,데이식스,
+    민준(본계),민준,
+    Luna,,
+    """
+  expected = """
+    Segment 1 of 1 (13.8 s)
+      Jean이 최고!  [지안]
+      Jean♡이 최고!  [장]
+      Jean이 최고!  [진]
+      Jean이 최고!  [진]
+      Day6가 최고!  [데이식스]
+      민준(본계)이 최고!  [민준]
+      Luna가 최고!  [루나]
+
+    Names needing a pronunciation: 1
+      f5: Qwz  [no reading for qwz]
+
+    """
+  with_book(
+    fans,
+    names,
+    () => expect run_command(reading_book) == CommandResult { stdout: expected },
+  )
+}
+
+test "the book doesn't read a template's words" with scenarios {
+  with_book("f1,민준,,\n", "nickname,reading\n최고,가장좋아\n", () => {
+    expect run_command(reading_book).stdout.starts_with("Segment 1 of 1 (2.0 s)\n  민준이 최고!\n")
+  })
+}
+
+test "a book that's missing or has a mistake is refused, even if no fan needs it" with scenarios {
+  with_book("f1,민준,,\n", none, () => {
+    expect run_command(reading_book) == refusal("names.csv: no such file or folder")
+
+    write_file("names.csv", "nickname,reading,id\nZxq,지큐,\nZXQ♡,직,\n")
+    expect run_command(reading_book)
+      == refusal("names.csv: line 3: this name has a different reading on line 2")
   })
 }
 
