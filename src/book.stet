@@ -3,6 +3,7 @@ import csv
 import unicode
 import ./fans { Fan }
 import ./glyphs { Glyph, Glyphs }
+import ./script { Query }
 import ./sheets { Mistake }
 import ./sounds { Reading }
 import ./tables
@@ -113,3 +114,62 @@ pub fn Book.answer(self, edit fans: [Fan]) {
 }
 
 fn Book.reading(self, name: Name, id: Str) -> Reading? { @entries.get(Owner { name, id })?.reading }
+
+fn Book.needs_row(self, fan: Fan) -> Bool {
+  name = Name.of(fan.nickname, fan.glyphs)
+  not fan.nickname.is_empty()
+    and not @entries.has(Owner { name, id: fan.id })
+    and not @entries.has(Owner { name, id: "" })
+}
+
+// Returns the names that need a row, each as its first fan submitted it.
+fn Book.missing_names(self, queries: [Query]) -> Map<Name, Text> {
+  claim every query in queries {
+    if @needs_row(query.fan) { result.has(Name.of(query.fan.nickname, query.fan.glyphs)) }
+  }
+
+  claim every name, nickname in result {
+    any query in queries {
+      @needs_row(query.fan)
+        and nickname == query.fan.nickname
+        and name == Name.of(nickname, query.fan.glyphs)
+    }
+  }
+
+  var missing = Map<Name, Text>()
+  for query in queries {
+    fan = query.fan
+    if @needs_row(fan) {
+      _ = missing.get_or_insert(Name.of(fan.nickname, fan.glyphs), fan.nickname)
+    }
+  }
+
+  missing
+}
+
+// What a new book holds. Spreadsheets need the byte order mark to show its Hangul.
+pub const new_text = "\u{feff}nickname,reading,id\n"
+
+pub data Extended { text: Text, rows_added: Size }
+
+// Returns the book's text with an unanswered row for each queried name that it lacks.
+pub fn with_queries(text: Str, queries: [Query]) -> Extended {
+  // **What the book already holds stays byte for byte.**
+  claim if succeeds { result.text.bytes.starts_with(text.bytes) }
+  claim if succeeds and result.rows_added == 0 { result.text == text }
+
+  missing = parse(text).missing_names(queries)
+  if missing.is_empty() { return Extended { text, rows_added: 0 } }
+
+  header = sheets.reader_for<Row>(text)
+  line_ending: csv.LineEnding = if text.cut('\n').0.ends_with("\r") { :crlf } else { :lf }
+  var extended: Text = text
+  if not text.ends_with("\n") { extended.add(line_ending.text()) }
+  for _, nickname in missing {
+    // The apostrophe keeps a spreadsheet from running =Zxq=, or turning 1-2 into a date.
+    cells = header.names.map(column => if column == "nickname" { "'{nickname}" } else { "" })
+    csv.add_exact_row(edit extended, cells, ',', line_ending)
+  }
+
+  Extended { text: extended, rows_added: missing.size }
+}

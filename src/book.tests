@@ -1,4 +1,6 @@
 // These tests call the real Python.
+import ./roster
+import ./samples
 import ./templates
 
 fn fans_of(rows: Str) -> List<Fan> {
@@ -93,4 +95,88 @@ expect parse_rows("Zxq,,\nQwz,{each("qwz", "큐7", "ㅋㅋ", "큐♡")},\n") fai
 test "only the id column is optional" {
   expect readings(parse("Reading,note,Nickname\n지큐,,Zxq\n"), fans_of("1,Zxq,\n")) == ["지큐"]
   expect parse(each("", "nickname,id\n", "reading,id\n")) fails Mistake { line: 1, .. }
+}
+
+fn script_with(text: Str, take listed: List<Fan>) -> script.Script {
+  parse(text).answer(edit listed)
+  script.fill(listed, samples.tables())
+}
+
+fn added_to(text: Str, rows: Str) -> Text? {
+  extended = with_queries(text, script_with(text, fans_of(rows)).queries)
+  copy try extended.text.strip_prefix(text)
+}
+
+test "each queried name gets one row, as its first fan submitted it" {
+  expect added_to(
+    new_text,
+    "1,Zxq♡,\n2,민준,\n3,,\n4,♡ ,\n5,ZXQ,\n6,Qwz,큐\n7,\"Kim, \"\"J\"\"\",\n",
+  ) == "'Zxq♡,,\n'♡ ,,\n\"'Kim, \"\"J\"\"\",,\n"
+}
+
+test "a fan gets no row if one matches, but another fan's row doesn't count" {
+  expect added_to(new_text + each("zxq,,", "zxq,,1", "zxq,직,1"), "1,Zxq,\n") == ""
+  expect added_to(new_text + each("zxq,,1\n", "zxq,직,1\n", "zxq,,1\nQwz,,2\n"), "1,Zxq,\n2,ZXQ,\n")
+    == "'ZXQ,,\n"
+}
+
+test "a row follows the book's own columns and line ending, and starts on a new line" {
+  (text, expected) = each(
+    ("nickname,reading", "\n'Zxq,\n"),
+    ("nickname,reading\nQwz,\"큐\"", "\n'Zxq,\n"),
+    ("nickname,reading\n\n", "'Zxq,\n"),
+    ("\u{feff}Reading,note, Nickname\r\n큐,,Qwz", "\r\n,,'Zxq\r\n"),
+    ("ID,,nickname,,reading,\"a,b\"\r\n", ",,'Zxq,,,\r\n"),
+  )
+  expect added_to(text, "1,Zxq,\n") == expected
+}
+
+// Such a book isn't readable, so no line break has to be fitted to its CR.
+expect with_queries("nickname,reading\r\nQwz,\r", []) fails csv.ParseError { kind: :bare_cr, .. }
+
+// There are few of these, so that generated names often match each other.
+table Piece  | text: Str {
+  word       | "Zxq"
+  shouted    | "ＺＸＱ"
+  hangul     | "별"
+  digit      | "3"
+  less       | "<"
+  equals     | "="
+  heart      | "♡"
+  apostrophe | "'"
+  quote      | "\""
+  comma      | ","
+  space      | " "
+  tab        | "\t"
+  mark       | "\u{338}"
+  order_mark | "\u{feff}"
+}
+
+data Nickname { pieces: [Piece?; 3], rest: Text? }
+
+fn Nickname.text(self) -> Text {
+  @pieces.map(piece => "{piece?.text else ""}").join("") + (@rest else "")
+}
+
+test "once the added rows are filled in, their fans are in the script" (nicknames: List<Nickname>) {
+  // A list of fans refuses the others.
+  typed = nicknames.map(each => each.text()).filter(each => roster.is_valid_nickname(each))
+  var rows = ""
+  for id, nickname in typed { csv.add_exact_row(edit rows, ["{id}", nickname, ""], ',') }
+  listed = fans_of(rows)
+  before = "id,nickname,reading\n0,zxq,직\n"
+  queries = script_with(before, listed).queries
+
+  extended = with_queries(before, queries)
+  expect csv.rows(extended.text, ',').size == 2 + extended.rows_added
+  expect script_with(extended.text, listed) == script_with(before, listed)
+  expect with_queries(extended.text, queries) == Extended { ..extended, rows_added: 0 }
+
+  filled = script_with(extended.text.replace(",\n", ",하트\n"), listed)
+  for query in queries {
+    expect filled.lines
+        .filter(line => line.fan.id == query.fan.id)
+        .map(line => (line.text, line.cue))
+      == if query.fan.nickname.is_empty() { [] } else { [(query.fan.nickname, "하트")] }
+  }
 }

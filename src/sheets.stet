@@ -9,8 +9,9 @@ pub Mistake is Shown {
   fn text(self) -> LogLine { "line {@line}: {system.unquoted_line(@message)}" }
 }
 
-pub fn rows<T: csv.Csv + Owned>(text: Str, optional: [Str] = []) -> List<(Int, T)> {
-  var reader = csv.named_reader(text, ','), rows = List<(Int, T)>()
+// Returns a reader whose `names` spell T's columns as T does.
+pub fn reader_for<T: csv.Csv + Owned>(text: Str) -> csv.Reader {
+  var reader = csv.named_reader(text, ',')
 
   // Otherwise an optional column that's headed "Reading" would be ignored.
   columns = csv.column_names<T>()
@@ -19,8 +20,14 @@ pub fn rows<T: csv.Csv + Owned>(text: Str, optional: [Str] = []) -> List<(Int, T
     if columns.has(key) { key } else { copy name }
   })
 
+  reader
+}
+
+pub fn rows<T: csv.Csv + Owned>(text: Str, optional: [Str] = []) -> List<(Int, T)> {
+  var reader = reader_for<T>(text), rows = List<(Int, T)>()
+
   // Otherwise a list that lacks its header, and has one row, would be taken for an empty list.
-  for column in columns {
+  for column in csv.column_names<T>() {
     if not optional.has(column) and not reader.names.has(column) {
       fail Mistake { line: 1, message: "the header has no column named {column}" }
     }
