@@ -39,6 +39,8 @@ fn Entry.of(row: Row, line: Int) -> Entry {
 // Keeps one row for each owner, which is an answered one if they have any.
 pub type Book { entries: Map<Owner, Entry> }
 
+pub fn Book.new() -> Book { Book { entries: Map() } }
+
 spec fn all_agree(entries: [Entry]) -> Bool {
   every entry in entries {
     every other in entries {

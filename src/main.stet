@@ -1,4 +1,4 @@
-// thanks FANS --templates FILE --digits FILE --words FILE
+// thanks FANS --templates FILE --digits FILE --words FILE [--names FILE [--add-queries]]
 //
 // Prints a thank-you script in timed segments, and then the names that need a pronunciation.
 import cli
@@ -24,21 +24,51 @@ data Options {
   digits: cli.File,                // how numbers are read. Columns: written, reading
   words: cli.File,                 // how foreign words are read. Columns: written, reading
   names: cli.File?,                // the book of names. Columns: nickname, reading, optionally id
+  add_queries: Bool,               // add a row to the book for each queried name that it lacks
   segment_seconds: Positive = 60,  // the longest that a segment may take
   syllable_ms: Positive = 200,     // the time to read one syllable
   pause_ms: u32 = 1000,            // the pause after each line
-}
+} where not add_queries or names is not none, "--add-queries needs --names"
 
 Options is cli.Cli { fans as "FANS" }
 
-type Unreadable { message: Text }
+type Unreadable { message: Text, is_missing: Bool = false }
+type Unsaved { message: Text }
 
 fn load<T: Owned, E: Shown>(path: Path, parse: fn(Str) -> T fails E) -> T {
-  text = io.read_text(path) catch e { fail Unreadable { message: e.unquoted() } }
+  text = io.read_text(path) catch e {
+    fail Unreadable { message: e.unquoted(), is_missing: e.reason is :missing }
+  }
+
   parse(text) catch e { fail Unreadable { message: "{path}: {e}" } }
 }
 
-fn load_book(path: Path) -> Book { load(path, text => book.parse(text)) }
+fn load_book(path: Path, may_be_missing: Bool) -> Book {
+  load(path, text => book.parse(text)) catch e {
+    if not (e.is_missing and may_be_missing) { fail e }
+    Book.new()
+  }
+}
+
+// The book is read again while other runs wait, since they may have added to it since it was
+// loaded.
+fn add_queries(path: Path, queries: [Query]) {
+  var rows_added = 0
+  io.update(path, saved => {
+    text = (saved else book.new_text.bytes).utf8()
+      else fail Unreadable { message: io.error(path, :not_utf8).unquoted() }
+    extended = book.with_queries(text, queries) catch e {
+      fail Unreadable { message: "{path}: {e}" }
+    }
+
+    rows_added = extended.rows_added
+    extended.text.into_bytes()
+  }) catch io.Error(e) {
+    fail Unsaved { message: e.unquoted() }
+  }
+
+  Log.line("thanks: added {system.unquoted_line(rows_added.with_noun("row", "rows"))} to the book")
+}
 
 // **Each row's fan has exactly one line or query, with the row's nickname,** and nobody else has
 // any.
@@ -91,7 +121,7 @@ fn run(options: Options) -> Text {
       if options.names is none {
         given == parsed
       } else {
-        any load_book(_) returned names { names.has_answered(parsed, given) }
+        any load_book(_, _) returned names { names.has_answered(parsed, given) }
       }
     })
       and (any tables.parse(kind, _) returned parsed { kind is :digits and used.digits == parsed })
@@ -105,7 +135,9 @@ fn run(options: Options) -> Text {
 
   choices = load(options.templates.path(), text => templates.parse(text))
   var listed = load(options.fans.path(), text => fans.parse(text, choices))
-  if options.names is some(file) { load_book(file.path()).answer(edit listed) }
+  if options.names is some(file) {
+    load_book(file.path(), may_be_missing: options.add_queries).answer(edit listed)
+  }
 
   // Filling here lets the list be freed before the lines are packed.
   filled = script.fill(listed, readings)
@@ -113,6 +145,10 @@ fn run(options: Options) -> Text {
     listed,
     filled.lines.map(line => line.fan) + filled.queries.map(query => query.fan),
   )
+  if options.add_queries and options.names is some(file) {
+    add_queries(file.path(), filled.queries)
+  }
+
   report_for(filled, options)
 }
 
@@ -128,7 +164,10 @@ fn main() -> u8 {
 
   options = cli.read<Options>("thanks") catch e { return cli.report(e) }
   output = run(options) catch e {
-    return io.report(1, "thanks: {system.unquoted_line(e.message)}")
+    return match e {
+      Unreadable(file) => io.report(1, "thanks: {system.unquoted_line(file.message)}")
+      Unsaved(file) => io.report(3, "thanks: can't save {system.unquoted_line(file.message)}")
+    }
   }
 
   io.write_stdout(output) catch e { return io.report(3, "thanks: the output is incomplete: {e}") }

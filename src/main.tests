@@ -1,5 +1,5 @@
 // These tests run the real main, and the real Python, on a simulated machine.
-import server/scenarios { CommandResult, run_command, write_file }
+import server/scenarios { CommandResult, main_host, read_file, run_command, write_file }
 
 const example: [(Str, [u8])] = embed "../example/"
 const files = "fans.csv --templates templates.csv --digits digits.csv --words words.csv"
@@ -344,6 +344,126 @@ test "a book that's missing or has a mistake is refused, even if no fan needs it
     write_file("names.csv", "nickname,reading,id\nZxq,지큐,\nZXQ♡,직,\n")
     expect run_command(reading_book)
       == refusal("names.csv: line 3: this name has a different reading on line 2")
+  })
+}
+
+const adding_queries = "{reading_book} --add-queries"
+
+fn added(rows: Str, stdout: Str) -> CommandResult {
+  CommandResult { stdout, stderr: "thanks: added {rows} to the book\n" }
+}
+
+test "a missing book is created with the queries, and a second run adds nothing" with scenarios {
+  fans = """
+    f1,Zxq♡,,
+    f2,민준,,
+    f3,ZXQ,,
+    f4,=Qwz=,,
+    f5,1-2,,
+    f6,"Kim, ""J""\",,
+    f7,♡♡♡,,
+    f8,,,
+    """
+  expected = """
+    Segment 1 of 1 (2.0 s)
+      민준이 최고!
+
+    Names needing a pronunciation: 7
+      f1: Zxq♡  [no reading for zxq]
+      f3: ZXQ  [no reading for zxq]
+      f4: =Qwz=  [no reading for qwz]
+      f5: 1-2  [no reading for 1-2]
+      f6: Kim, "J"  [no reading for j]
+      f7: ♡♡♡  [only decorations]
+      f8:   [only decorations]
+
+    """
+  created = """
+    \u{feff}nickname,reading,id
+    'Zxq♡,,
+    '=Qwz=,,
+    '1-2,,
+    "'Kim, ""J""\",,
+    '♡♡♡,,
+
+    """
+  with_book(fans, none, () => {
+    expect run_command(adding_queries) == added("5 rows", expected)
+    expect read_file("names.csv") == created
+    expect run_command(reading_book) == CommandResult { stdout: expected }
+    expect run_command(adding_queries) == added("0 rows", expected)
+    expect read_file("names.csv") == created
+  })
+}
+
+test "a book that a spreadsheet saved is read, and added to in its own form" with scenarios {
+  fans = """
+    f1,ZXQ,,
+    f2,♡♡♡,,
+    f3,'♡',,
+    f4,1-2,,
+    f5,Qwz,,
+    """
+  expected = """
+    Segment 1 of 1 (8.0 s)
+      ZXQ가 최고!  [지큐]
+      ♡♡♡가 최고!  [하트]
+      '♡'이 최고!  [사랑]
+      1-2가 최고!  [원투]
+
+    Names needing a pronunciation: 1
+      f5: Qwz  [no reading for qwz]
+
+    """
+  names = "\u{feff}Reading,note,Nickname\r\n지큐,\"단골, 3월부터\",'Zxq♡\r\n"
+    + "하트,,'♡♡♡\r\n사랑,,''♡'\r\n,,\r\n원투,,'1-2"
+  with_book(fans, names, () => {
+    expect run_command(adding_queries) == added("1 row", expected)
+    expect read_file("names.csv") == "{names}\r\n,,'Qwz\r\n"
+  })
+}
+
+test "a missing book is created even if there are no queries" with scenarios {
+  with_book("f1,민준,,\n", none, () => {
+    expect run_command(adding_queries) == added("0 rows", run_command(files).stdout)
+    expect read_file("names.csv") == "\u{feff}nickname,reading,id\n"
+  })
+}
+
+test "--add-queries needs --names" with scenarios {
+  with_book("f1,Zxq,,\n", none, () => {
+    refused = run_command("{files} --add-queries")
+    expect refused.exit_code == 2 and refused.stdout == ""
+    expect refused.stderr.contains("--add-queries needs --names")
+  })
+}
+
+test "a mistake in any file leaves the book untouched, or uncreated" with scenarios {
+  names: Str? = each(none, "nickname,reading\n")
+  (file, text) = each(
+    ("fans.csv", "id,nickname\n1,Zxq\n1,Qwz\n"),
+    ("templates.csv", "template\n고마워\n"),
+    ("digits.csv", "written,reading\n7,seven\n"),
+    ("words.csv", "written,reading\n7,칠\n"),
+    ("names.csv", "nickname,reading\nQwz,qwz\n"),
+    ("names.csv", ""),
+  )
+  with_book("f1,Zxq,,\n", names, () => {
+    write_file(file, text)
+    (before, refused) = (read_file("names.csv"), run_command(adding_queries))
+    expect refused.exit_code == 1 and refused.stdout == ""
+    expect refused.stderr.starts_with("thanks: {file}: line ")
+    expect read_file("names.csv") == before
+  })
+}
+
+test "a book that can't be saved stays as it was, and no script is printed" with scenarios {
+  names: Str? = each(none, "nickname,reading\nQwz,큐\n")
+  with_book("f1,Zxq,,\n", names, () => {
+    main_host().edit_disk((edit disk) => disk.free_bytes = 0)
+    expect run_command(adding_queries)
+      == CommandResult { exit_code: 3, stderr: "thanks: can't save names.csv: the disk is full\n" }
+    expect read_file("names.csv") == names
   })
 }
 
