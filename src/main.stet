@@ -67,7 +67,7 @@ fn add_queries(path: Path, queries: [Query]) {
     fail Unsaved { message: e.unquoted() }
   }
 
-  Log.line("thanks: added {system.unquoted_line(rows_added.with_noun("row", "rows"))} to the book")
+  Log.line("thanks: rows added to the book: {rows_added}")
 }
 
 // **Each row's fan has exactly one line or query, with the row's nickname,** and nobody else has

@@ -1,5 +1,8 @@
 // These tests run the real main, and the real Python, on a simulated machine.
-import server/scenarios { CommandResult, main_host, read_file, run_command, write_file }
+import server/scenarios {
+  CommandResult, check_all_or_nothing, check_concurrent, main_host, read_file, run_command,
+  write_file,
+}
 
 const example: [(Str, [u8])] = embed "../example/"
 const files = "fans.csv --templates templates.csv --digits digits.csv --words words.csv"
@@ -349,8 +352,8 @@ test "a book that's missing or has a mistake is refused, even if no fan needs it
 
 const adding_queries = "{reading_book} --add-queries"
 
-fn added(rows: Str, stdout: Str) -> CommandResult {
-  CommandResult { stdout, stderr: "thanks: added {rows} to the book\n" }
+fn added(rows: Int, stdout: Str) -> CommandResult {
+  CommandResult { stdout, stderr: "thanks: rows added to the book: {rows}\n" }
 }
 
 test "a missing book is created with the queries, and a second run adds nothing" with scenarios {
@@ -388,10 +391,10 @@ test "a missing book is created with the queries, and a second run adds nothing"
 
     """
   with_book(fans, none, () => {
-    expect run_command(adding_queries) == added("5 rows", expected)
+    expect run_command(adding_queries) == added(5, expected)
     expect read_file("names.csv") == created
     expect run_command(reading_book) == CommandResult { stdout: expected }
-    expect run_command(adding_queries) == added("0 rows", expected)
+    expect run_command(adding_queries) == added(0, expected)
     expect read_file("names.csv") == created
   })
 }
@@ -418,14 +421,14 @@ test "a book that a spreadsheet saved is read, and added to in its own form" wit
   names = "\u{feff}Reading,note,Nickname\r\n지큐,\"단골, 3월부터\",'Zxq♡\r\n"
     + "하트,,'♡♡♡\r\n사랑,,''♡'\r\n,,\r\n원투,,'1-2"
   with_book(fans, names, () => {
-    expect run_command(adding_queries) == added("1 row", expected)
+    expect run_command(adding_queries) == added(1, expected)
     expect read_file("names.csv") == "{names}\r\n,,'Qwz\r\n"
   })
 }
 
 test "a missing book is created even if there are no queries" with scenarios {
   with_book("f1,민준,,\n", none, () => {
-    expect run_command(adding_queries) == added("0 rows", run_command(files).stdout)
+    expect run_command(adding_queries) == added(0, run_command(files).stdout)
     expect read_file("names.csv") == "\u{feff}nickname,reading,id\n"
   })
 }
@@ -465,6 +468,21 @@ test "a book that can't be saved stays as it was, and no script is printed" with
       == CommandResult { exit_code: 3, stderr: "thanks: can't save names.csv: the disk is full\n" }
     expect read_file("names.csv") == names
   })
+}
+
+test "two runs at once neither lose nor double a row" with scenarios {
+  set_time_limit(120s)
+  names: Str? = each(none, "nickname,reading\nQwz,큐")
+  with_book("f1,Zxq,,\nf2,Jean,,\n", names, () => {
+    write_file("others.csv", "id,nickname\ng1,ZXQ♡\ng2,♡♡\n")
+    check_concurrent(adding_queries, adding_queries.replace("fans.csv", "others.csv"))
+  })
+}
+
+test "whatever fails, the book is the old one or has all of its new rows" with scenarios {
+  set_time_limit(120s)
+  names: Str? = each(none, "nickname,reading\nQwz,큐")
+  with_book("f1,Zxq,,\nf2,Jean,,\n", names, () => check_all_or_nothing(adding_queries))
 }
 
 test "a time that's out of range is refused" with scenarios {

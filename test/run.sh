@@ -6,7 +6,7 @@ printf 'template\n{name:아/야} 고마워\n' > templates.csv
 printf 'written,reading\n7,칠\n' > digits.csv
 printf 'written,reading\nluna,루나\n' > words.csv
 
-thanks() { "$PROGRAM" fans.csv --templates templates.csv --digits digits.csv --words words.csv; }
+thanks() { "$PROGRAM" "$@" --templates templates.csv --digits digits.csv --words words.csv; }
 
 awk 'BEGIN {
   print "id,nickname"
@@ -17,7 +17,7 @@ awk 'BEGIN {
     print "d" n "," n " Zxq"
   }
 }' > fans.csv
-thanks > out
+thanks fans.csv > out
 
 awk 'BEGIN {
   for (n = 0; n < 10000; n++) {
@@ -38,6 +38,25 @@ awk 'BEGIN {
   for (n = 0; n < 50000; n++) printf "♡"
   print ""
 }' > fans.csv
-thanks > out
+thanks fans.csv > out
 grep -q '♡아 고마워' out
 grep -q 'over the limit' out
+
+# Four performers add to one book at once. Each shares half of their 4,000 names with the next.
+pids=
+for performer in 0 1 2 3; do
+  awk -v first=$((performer * 2000)) 'BEGIN {
+    print "id,nickname"
+    for (n = first; n < first + 4000; n++) print n "," n " Zxq♡"
+  }' > fans$performer.csv
+  thanks fans$performer.csv --names names.csv --add-queries > out$performer 2> log$performer &
+  pids="$pids $!"
+done
+for pid in $pids; do wait "$pid"; done
+awk 'BEGIN { for (n = 0; n < 10000; n++) print "\047" n " Zxq♡,," }' | sort > expected
+sed 1d names.csv | sort | cmp - expected
+cat log? | awk '{ added += $NF } END { exit added != 10000 }'
+
+sed 's/,,$/,지큐,/' names.csv > answered.csv
+thanks fans3.csv --names answered.csv > out
+test "$(grep -c ' Zxq♡야 고마워  \[지큐\]$' out)" -eq 4000
