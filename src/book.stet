@@ -3,6 +3,7 @@ import csv
 import unicode
 import ./fans { Fan }
 import ./glyphs { Glyph, Glyphs }
+import ./roster
 import ./script { Query }
 import ./sheets { Mistake }
 import ./sounds { Reading }
@@ -104,11 +105,16 @@ pub spec fn Book.has_answered(self, listed: [Fan], answered: [Fan]) -> Bool {
     and every at, fan in listed { answered[at] == Fan { ..fan, reading: @reading_for(fan) } }
 }
 
-pub fn Book.answer(self, edit fans: [Fan]) {
-  claim @has_answered(old fans, fans)
+pub fn Book.answer(self, edit listed: [Fan]) {
+  claim @has_answered(old listed, listed)
+  claim every rows: List<(Int, roster.Row)> {
+    if fans.are_fans_of(old listed, rows) { fans.are_fans_of(listed, rows) }
+  } by {
+    fans.only_names_count(old listed, listed)
+  }
 
   if @entries.is_empty() { return }
-  for edit fan in fans {
+  for edit fan in listed {
     if fan.reading is not none { continue }
     name = Name.of(fan.nickname, fan.glyphs)
     fan.reading = @reading(name, fan.id) else @reading(name, "")

@@ -1,5 +1,4 @@
 // These tests call the real Python.
-import ./roster
 import ./samples
 import ./templates
 
