@@ -99,6 +99,33 @@ spec fn Book.reading_for(self, fan: Fan) -> Reading? {
   @entries.get(Owner { name, id: "" })?.reading
 }
 
+// **Decorations around a name never change its reading,** unless it has nothing else.
+pub proof fn decorations_change_nothing(book: Book, fan: Fan, decorated: Fan, start: Size) {
+  require decorated.id == fan.id and decorated.reading == fan.reading
+  require any glyph in fan.glyphs { glyph.kind is not :gap | :ornament }
+  require start + fan.glyphs.size <= decorated.glyphs.size
+  require every at, glyph in decorated.glyphs {
+    if start <= at < start + fan.glyphs.size {
+      glyph == fan.glyphs[at - start]
+    } else {
+      glyph.kind is :gap | :ornament
+    }
+  }
+
+  claim if Name.of(fan.nickname, fan.glyphs) returns _
+      and Name.of(decorated.nickname, decorated.glyphs) returns _ {
+    book.reading_for(decorated) == book.reading_for(fan)
+  }
+
+  prove every at, glyph in fan.glyphs { decorated.glyphs[start + at] == glyph }
+  prove words.without_trailing_decorations(decorated.glyphs).size
+    == start + words.without_trailing_decorations(fan.glyphs).size
+  prove words.without_outer_decorations(decorated.glyphs).size
+    == words.without_outer_decorations(fan.glyphs).size
+  prove words.without_outer_decorations(decorated.glyphs)
+    == words.without_outer_decorations(fan.glyphs)
+}
+
 // Each fan has the reading that's due to them, and nothing else about the list has changed.
 pub spec fn Book.has_answered(self, listed: [Fan], answered: [Fan]) -> Bool {
   answered.size == listed.size

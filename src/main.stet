@@ -114,6 +114,15 @@ fn run(options: Options) -> Text {
     any script.fill(_, _) returned filled { given == filled }
   }
 
+  // A file is written only for --add-queries, and only once every file has been accepted. There's
+  // no report unless that write succeeded.
+  claim never uses files except [files.read, io.update]
+  claim before io.update(path, _, _, _) {
+    options.add_queries and options.names?.path() == path and script.fill returned _
+  }
+
+  claim if succeeds and options.add_queries { io.update returned _ }
+
   // The script is filled from the fans and the tables just as they were parsed, except for the
   // readings that a book gives.
   claim before script.fill(given, used) {

@@ -27,6 +27,9 @@ pub fn without_trailing_decorations(glyphs: [Glyph]) -> [Glyph] {
 }
 
 pub fn without_outer_decorations(glyphs: [Glyph]) -> [Glyph] {
+  // Nothing that's spoken is dropped, so a part of a name is never taken for the whole.
+  claim spoken(result) == spoken(glyphs)
+
   without_leading_decorations(without_trailing_decorations(glyphs))
 }
 
