@@ -78,3 +78,4 @@ Each says what the program does for now.
 - A book that exists needs its header, so an empty file is a mistake even with `--add-queries`.
 - `--add-queries` creates a missing book even if there are no queries, but doesn't create its folder.
 - An added row ends as the book's first line does, in CR LF or LF. A new book has LF.
+- With `--add-queries`, a read-only book stops the run only if it needs a row.

@@ -50,6 +50,11 @@ fn load_book(path: Path, may_be_missing: Bool) -> Book {
   }
 }
 
+fn has_every_query(path: Path, queries: [Query]) -> Bool {
+  extended = load(path, text => book.with_queries(text, queries)) catch _ { return false }
+  extended.rows_added == 0
+}
+
 // The book is read again while other runs wait, since they may have added to it since it was
 // loaded.
 fn add_queries(path: Path, queries: [Query]) {
@@ -64,7 +69,10 @@ fn add_queries(path: Path, queries: [Query]) {
     rows_added = extended.rows_added
     extended.text.into_bytes()
   }) catch io.Error(e) {
-    fail Unsaved { message: e.unquoted() }
+    // An update needs the right to write even if it has nothing to add.
+    is_harmless = e.reason is :denied | :read_only and has_every_query(path, queries)
+    if not is_harmless { fail Unsaved { message: e.unquoted() } }
+    rows_added = 0
   }
 
   Log.line("thanks: rows added to the book: {rows_added}")

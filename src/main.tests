@@ -1,4 +1,6 @@
 // These tests run the real main, and the real Python, on a simulated machine.
+import csv
+import file_details
 import server/scenarios {
   CommandResult, check_all_or_nothing, check_concurrent, main_host, read_file, run_command,
   write_file,
@@ -470,6 +472,20 @@ test "a book that can't be saved stays as it was, and no script is printed" with
   })
 }
 
+test "a read-only book is refused only if it needs a row" with scenarios {
+  (names, exit_code) = each(("nickname,reading\nZxq,\n", 0), ("nickname,reading\nQwz,\n", 3))
+  with_book("f1,Zxq,,\n", names, () => {
+    main_host().edit_disk((edit disk) => {
+      with Fs, Disk, FileInfo, FileControl = edit disk {
+        file_details.chmod(each("names.csv", "."), 0o555)
+      }
+    })
+
+    expect run_command(adding_queries).exit_code == exit_code
+    expect read_file("names.csv") == names
+  })
+}
+
 test "two runs at once neither lose nor double a row" with scenarios {
   set_time_limit(120s)
   names: Str? = each(none, "nickname,reading\nQwz,큐")
@@ -588,9 +604,43 @@ fn templates_file() -> Text {
   "kind,template\n{rows.join("")}"
 }
 
+// Only the end of a nickname is spoken, and no two ends are alike.
+fn Nickname.matches(self, other: Nickname) -> Bool {
+  @end == other.end and (@end != :nothing or @text() == other.text())
+}
+
+data BookRow { nickname: Nickname, reading: OwnReading?, id: u8? }
+
+fn BookRow.is_for(self, nickname: Nickname, id: Int?) -> Bool {
+  @nickname.matches(nickname) and @id.map(own => Int(own)) == id
+}
+
+fn book_reading(rows: [BookRow], nickname: Nickname, id: Int?) -> OwnReading? {
+  rows.first_where(row => row.is_for(nickname, id) and row.reading is not none)?.reading
+}
+
+fn book_cells(rows: [BookRow]) -> List<List<Text>> {
+  var cells: List<List<Text>> = [["nickname", "reading", "id"]]
+  for row in rows {
+    id = row.id.map(own => "{own}") else ""
+    cells.push(["'{row.nickname.text()}", row.reading?.text else "", id])
+  }
+
+  cells
+}
+
+fn reading_of(people: [Person], id: Int, rows: [BookRow]) -> OwnReading? {
+  person = people[id]
+  if person.first.gives_reading or person.repeats.any(each => each.gives_reading) {
+    return person.reading
+  }
+
+  book_reading(rows, person.nickname, id) else book_reading(rows, person.nickname, none)
+}
+
 data ModelLine { printed: Text, syllables: Int }
 
-fn lines_and_queries(people: [Person]) -> (List<ModelLine>, List<Text>) {
+fn lines_and_queries(people: [Person], rows: [BookRow]) -> (List<ModelLine>, List<Text>) {
   mentions = mentions_of(people)
   var ids = List<Int>(), lines = List<ModelLine>(), queries = List<Text>()
   for (id, _) in mentions { ids.push_unique(id) }
@@ -600,10 +650,9 @@ fn lines_and_queries(people: [Person]) -> (List<ModelLine>, List<Text>) {
   for at, id in ids {
     person = people[id]
     nickname = person.nickname.text()
-    (end, own) = (person.nickname.end, person.reading)
-    has_reading = mentions.any(row => row.0 == id and row.1.gives_reading)
-    sound: Sound? = if has_reading { own.sound } else { end.sound }
-    (name_syllables, note) = if has_reading {
+    (end, reading) = (person.nickname.end, reading_of(people, id, rows))
+    sound: Sound? = reading?.sound else end.sound
+    (name_syllables, note) = if reading is some(own) {
       (own.syllables, own.note)
     } else {
       (end.syllables, end.note)
@@ -639,8 +688,8 @@ fn Timing.ms(self, lines: [ModelLine]) -> Int {
   lines.sum(line => line.syllables) * @syllable_ms + lines.size * @pause_ms
 }
 
-fn expected_report(people: [Person], timing: Timing) -> Text {
-  (lines, queries) = lines_and_queries(people)
+fn expected_report(people: [Person], timing: Timing, rows: [BookRow] = []) -> Text {
+  (lines, queries) = lines_and_queries(people, rows)
   var groups = List<[ModelLine]>(), rest = lines[..]
   while not rest.is_empty() {
     var size = rest.size
@@ -703,4 +752,59 @@ test "matches the model for every kind of name, listed twice" with scenarios {
   }
 
   expect_model(people, timing)
+}
+
+fn with_added_rows(people: [Person], take rows: List<BookRow>) -> List<BookRow> {
+  for (id, _) in mentions_of(people) {
+    nickname = people[id].nickname
+    is_queried = nickname.end.sound is none and reading_of(people, id, rows) is none
+    has_row = rows.any(row => row.is_for(nickname, id) or row.is_for(nickname, none))
+    if is_queried and not has_row and not nickname.text().is_empty() {
+      rows.push(BookRow { nickname, reading: none, id: none })
+    }
+  }
+
+  rows
+}
+
+// Returns the line of the first row that contradicts an earlier one.
+fn first_contradiction(rows: [BookRow]) -> Int? {
+  for at, row in rows {
+    earlier = book_reading(rows[..at], row.nickname, row.id.map(own => Int(own)))
+    if row.reading is not none and earlier is not none and earlier != row.reading { return at + 2 }
+  }
+
+  none
+}
+
+// A generated row would seldom match anyone, so `like` and the id are made to pick from the fans.
+test "matches the model with a book" (people: List<Person>, drafts: List<(BookRow, u8?)>)
+    with scenarios {
+  var rows = List<BookRow>(), text = ""
+  for (draft, like) in drafts {
+    var row = copy draft
+    if like is some(pick) and not people.is_empty() {
+      row.nickname.end = people[pick % people.size].nickname.end
+      row.id = row.id.map(id => u8(id % people.size))
+    }
+
+    rows.push(row)
+  }
+
+  for cells in book_cells(rows) { csv.add_exact_row(edit text, cells, ',') }
+  with_example(() => {
+    write_file("fans.csv", fans_file(people))
+    write_file("templates.csv", templates_file())
+    write_file("names.csv", text)
+    ran = run_command("{adding_queries} --segment-seconds {Timing.usual.seconds}")
+    saved = read_file("names.csv") else panic("the book was written above")
+    if first_contradiction(rows) is some(line) {
+      expect ran.stderr.starts_with("thanks: names.csv: line {line}: ")
+      expect ran.exit_code == 1 and ran.stdout == "" and saved == text
+    } else {
+      extended = with_added_rows(people, rows)
+      expect ran == added(extended.size - rows.size, expected_report(people, :usual, rows))
+      expect saved.starts_with(text) and csv.rows(saved, ',') == book_cells(extended)
+    }
+  })
 }
