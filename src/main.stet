@@ -123,13 +123,15 @@ fn run(options: Options) -> Text {
   }
 
   // A file is written only for --add-queries, and only once every file has been accepted. There's
-  // no report unless that write succeeded.
+  // no report unless that write succeeded, or the book needed no row.
   claim never uses files except [files.read, io.update]
   claim before io.update(path, _, _, _) {
     options.add_queries and options.names?.path() == path and script.fill returned _
   }
 
-  claim if succeeds and options.add_queries { io.update returned _ }
+  claim if succeeds and options.add_queries {
+    io.update returned _ or has_every_query returned true
+  }
 
   // The script is filled from the fans and the tables just as they were parsed, except for the
   // readings that a book gives.
