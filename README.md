@@ -29,11 +29,12 @@ Names needing a pronunciation: 3
 ```
 
 The brackets after a line give the reading that its particle was chosen for. To answer a query, add the
-word or number to its table, or give that fan a `reading`, and run it again.
+word or number to its table, answer the name in the book, or give that fan a `reading`, and run it again.
 
 A line takes `--syllable-ms` (200) for each syllable, and then `--pause-ms` (1000). A segment takes at
 most `--segment-seconds` (60). The exit code is 0 even if there are queries, 1 for a file that's
-unreadable or has a mistake, 2 for a wrong option, and 3 if the output couldn't be written.
+unreadable or has a mistake, 2 for a wrong option, and 3 if the output couldn't be written or the book
+couldn't be saved.
 
 ## The files
 Each is a UTF-8 CSV with a header, whose names may be in any case. Other columns are ignored.
@@ -44,6 +45,7 @@ Each is a UTF-8 CSV with a header, whose names may be in any case. Other columns
 | Templates | `template`, and optionally `kind`. Fans of a kind take its templates in turn |
 | Digits | `written`, which is a number, and its `reading` in Hangul |
 | Words | `written`, which is one foreign word, and its `reading` in Hangul |
+| Names | `nickname`, its `reading` in Hangul, which is blank until it's answered, and optionally an `id` |
 
 Rows with one `id` are one fan, who is thanked once, for the first `kind` that their rows name.
 
@@ -52,6 +54,33 @@ A template has one `{name}`, or one name with a particle, as in `{name:이/가}`
 the familiar `이/`. Longer ones build on these, as in `{name:이라/라}고` and `{name:이/}란`.
 
 NOTES.md says how words and numbers are looked up, and what counts as a decoration.
+
+## The book of names
+`--names FILE` gives a book that keeps the readings of whole names between streams. A row for xXShadowXx
+also matches ★XXSHADOWXX♡, but one for ♡♡♡ matches only those very characters. A row with an `id` matches
+only that fan, while they have that name. A fan's own `reading` comes first, then a row with their id, then
+a row with none, and then the tables.
+
+**Give a row an `id` if a symbol at either end of its name is spoken.** Such a symbol is taken for a
+decoration, so a row for C# also matches C.
+
+With `--add-queries` too, each queried name that the book lacks is added at its end, and a missing book is
+created. Standard error says how many rows were added. For the example, the new book is:
+
+```text
+nickname,reading,id
+'xXShadowXx,,
+'♡♡♡,,
+'토끼ㅠㅠ,,
+```
+
+Fill in the readings with a spreadsheet, and save it as UTF-8 CSV. The apostrophe keeps the spreadsheet
+from taking a name for a formula or a date, and is dropped when the book is read. If the book can't be
+saved, it stays as it was and no script is printed.
+
+Runs on one machine take turns at the book, and need to be allowed to write in its folder. Runs on
+different machines that share a folder may not take turns. Nor does a spreadsheet, so saving a copy that
+was opened before a run drops that run's rows, until their names are next queried.
 
 ## Limits
 These names go in the script with no query, and can get the wrong particle. **A fan's `reading` corrects
@@ -76,15 +105,21 @@ is. They end at the bytes that are written to standard output, and cover the run
   query names the word or number that's missing.
 - Merging refuses the rows only if one has no id, has a line break or a control character other than a
   tab in its nickname, or gives its id a second nickname or reading. It keeps the order in which fans first
-  appear, and gives each the first kind that their rows name. A fan has a reading exactly when one of
-  their rows gives one.
+  appear, and gives each the first kind that their rows name. A fan has their own reading exactly when one
+  of their rows gives one.
+- A fan without their own reading takes that of the book's row with their name and id, or else of the row
+  with their name and no id. The book changes nothing else about the fans. An unanswered row hides no
+  answer, and two rows clash only if they give one name and id different readings. Adding characters that
+  Python calls decorations around a name never changes its reading from the book, unless it has nothing else.
+- **Adding queries only adds to the end of the book's text.** No other file is saved, and the book is saved
+  only for `--add-queries`, once the script has been filled.
 - Fans of a kind take its templates in turn, and a list is refused if any row names a kind that has none.
 - A line is the template with the nickname copied in byte for byte, followed by the particle's form for
   the final sound.
-- **A final sound is never guessed.** It's that of the fan's own reading, or else of the name's last
-  Hangul syllable, the words table's entry for the whole last word, or the last of the entries that its
-  final number is read by. A number is queried only if one of those entries is missing, or if
-  punctuation joins it to other digits. NOTES.md says which entries those are.
+- **A final sound is never guessed.** It's that of the fan's reading, their own or the book's, or else of
+  the name's last Hangul syllable, the words table's entry for the whole last word, or the last of the
+  entries that its final number is read by. A number is queried only if one of those entries is missing,
+  or if punctuation joins it to other digits. NOTES.md says which entries those are.
 - A reading ends as its own last syllable does. A line's cue ends in the sound that its particle was
   chosen for, and a line has no cue only if the name itself ends in a syllable with that sound.
 - Adding characters that Python calls decorations to the end of a name never changes its final sound, or
@@ -114,7 +149,14 @@ syllable and how it ends. If the two ever disagreed, the program would stop with
 - Reading CSV, the tables and the templates, which characters count as line breaks or controls, and that
   a fan's `kind` and `reading` are those typed in their row. The tables' readings are the agency's, and
   nothing checks that they're right.
-- The particles' spellings, the cue's text before its last syllable, and where the words before the last
+- How the book's cells are read, which names count as the same, which rows are written, and that the
+  extended text is what's saved. So it's only tested that the book stays readable, and that filling in an
+  added row puts its fans in the script. Both are tried on generated names, and the output and the saved
+  book are compared with a simple model's.
+- That two runs at once neither lose nor double a row, and that a kill, a power cut or a failing disk
+  leaves the old book or the whole new one. These are simulated at each file operation, and four real runs
+  add 10,000 names at once.
+, the cue's text before its last syllable, and where the words before the last
   one begin and end, which affects the timing.
 - That a valid set of files is accepted, as when no fan is left with a blank kind that has no template,
   and that a mistake is reported with the right line. The whole output, headers included, is compared with
