@@ -136,8 +136,6 @@ pub fn Book.answer(self, edit listed: [Fan]) {
   claim @has_answered(old listed, listed)
   claim every rows: List<(Int, roster.Row)> {
     if fans.are_fans_of(old listed, rows) { fans.are_fans_of(listed, rows) }
-  } by {
-    fans.only_names_count(old listed, listed)
   }
 
   if @entries.is_empty() { return }

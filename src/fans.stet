@@ -115,17 +115,6 @@ pub proof fn order_is_ignored(fans: [Fan], reordered: [Fan]) {
   }
 }
 
-pub proof fn only_names_count(fans: [Fan], changed: [Fan]) {
-  require changed.size == fans.size
-  require every at, fan in fans {
-    changed[at].id == fan.id and changed[at].nickname == fan.nickname
-  }
-
-  claim every rows: List<(Int, Row)> {
-    if are_fans_of(fans, rows) { are_fans_of(changed, rows) }
-  }
-}
-
 spec fn Fan.is_named_by(self, row: Row) -> Bool {
   @id == unicode.trim(row.id) and @nickname == row.nickname
 }
