@@ -30,11 +30,8 @@ pub fn without_outer_decorations(glyphs: [Glyph]) -> [Glyph] {
   // Nothing that's spoken is dropped, so a part of a name is never taken for the whole.
   claim spoken(result) == spoken(glyphs)
 
-  without_leading_decorations(without_trailing_decorations(glyphs))
-}
-
-fn without_leading_decorations(glyphs: [Glyph]) -> [Glyph] {
-  glyphs[(glyphs.find_where(glyph => not is_decoration(glyph)) else glyphs.size)..]
+  rest = without_trailing_decorations(glyphs)
+  rest[(rest.find_where(glyph => not is_decoration(glyph)) else rest.size)..]
 }
 
 // Returns the word that `glyphs` ends with: a run of Hangul, or a run of letters and digits. An
@@ -64,7 +61,7 @@ pub fn last_word(glyphs: [Glyph]) -> [Glyph] {
   }
 
   run = glyphs[start_of_last_run(glyphs, glyph => glyph.kind is :letter | :digit | :ornament)..]
-  without_leading_decorations(run)
+  run[(run.find_where(glyph => not is_decoration(glyph)) else run.size)..]
 }
 
 pub spec fn spoken(glyphs: [Glyph]) -> [Glyph] {
