@@ -3,10 +3,12 @@
 ## Open questions
 Each says what the program does for now.
 
-- **Is a typed heart a decoration before a word that begins with a digit?** Its 3 may begin a number, so
-  `<32NE1` is still read as 32NE1, and doesn't match a row for 2NE1.
-- **Should a book's row with a reading and no nickname be a mistake?** It answers the fans whose nickname
-  is empty, or just the one with its id.
+- **What should happen to a name that has only silent words, such as `ෆ` or `ㅋㅋ♡`?** It has no sound to
+  choose a particle by, so it's queried as "only decorations", and a fan's reading or the book answers it.
+- **Should a book's row answer its name with a silent word added?** A row still matches the whole name, so
+  one for `Zxq` doesn't answer `Zxq ෆ`, and one for `Day6` doesn't correct `Day6 ෆ`.
+- **Should a particle that's typed after a silent word, as in the template `{name}ෆ아`, be a mistake?** It's
+  printed as it was typed, as it is after any other word.
 
 ## Rules that always hold
 1. Every fan appears exactly once, in the script or in the query list, however many kinds their rows name.
@@ -19,6 +21,7 @@ Each says what the program does for now.
 7. Adding queries never loses or changes anything in the book, and always leaves it readable. Two runs at
    once neither lose nor double a row.
 8. Once an added row's reading is filled in, the fans it was added for are in the script with that reading.
+9. A silent word is printed just as it was typed, and adds nothing to a cue or to a line's time.
 
 ## Other rules
 - Decorations are spaces, punctuation, symbols, emoji (keycaps such as 1️⃣ too), the typed heart <3,
@@ -28,7 +31,8 @@ Each says what the program does for now.
 - Any other symbol is skipped, even if it may stand for a sound. So A+ ends as A does, Luna$ as Luna, and
   민준 followed by the flag letters 🇱 🇺 🇳 🇦 as 민준.
 - Decorations around a name, as in `~Luna~` or `$Moon$`, don't change how it's read.
-- A typed heart directly before a letter is a decoration, so `<3Luna` is read as `♡Luna` is.
+- A typed heart directly before a letter is a decoration, so `<3Luna` is read as `♡Luna` is. Before a
+  digit its 3 begins a number, so `<32NE1` is read as 32NE1.
 - A symbol that completes a face or an amount is part of it, and no decoration. So 민지-3 and 민지7 are
   read, but 민지-3- and 민지7$ are queried.
 - ㅋㅋ, ㅠㅠ and faces made of letters or digits, such as T_T, :D, ^0^ or ෆ, are words. A name that ends in
@@ -51,6 +55,13 @@ Each says what the program does for now.
 - A number is read by its own entry if it has one. Otherwise a digit followed by zeros, such as 2000, is
   that digit and the entry for 1000, and any other number is read a digit at a time.
 - A number with punctuation in it, such as 1,000 or 3.10, needs an entry in the words table.
+- A word is silent if its reading in the words table is just `-`, with or without spaces around it. That
+  reading is a mistake in any other file, and so is listing one word as both silent and spoken.
+- A silent word is looked up as any other is. So an entry for ㅋㅋ covers neither ㅋㅋㅋ nor Lunaㅋㅋ, but does
+  cover the ㅋㅋ of ㅋㅋ7, which is read as 7 is.
+- A name ends as its last word that isn't silent does. If that word is unknown, the query names it.
+- A name with a silent word anywhere in it has a cue, which leaves that word out. One in a template gives
+  no cue. A fan's own reading and the book still come first.
 - For timing, each letter of a word that no table has counts as one syllable.
 - A line that's too long for any segment has one to itself, which is marked "over the limit".
 - Rows with the same id are one fan, who is thanked in the place of their first row. Only one of the rows
@@ -73,6 +84,8 @@ Each says what the program does for now.
   Those inside it count, so Dark_Star, Dark Star and DarkStar are three names.
 - A fan's own reading comes first, then the book's row with their id, then its row with none, and then the
   tables. A row with a blank reading answers nothing and hides nothing, but isn't added again.
+- A row of the book with a reading and no nickname answers the fans whose nickname is empty, or just the one
+  with its id.
 - Two readings in the book for one name and id are a mistake, which is reported with both lines. As in the
   tables, readings that differ only by spaces are the same. Spaces around an id or a reading are dropped.
 - A book that exists needs its header, so an empty file is a mistake even with `--add-queries`.
