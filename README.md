@@ -156,7 +156,7 @@ syllable and how it ends. If the two ever disagreed, the program would stop with
 - That two runs at once neither lose nor double a row, and that a kill, a power cut or a failing disk
   leaves the old book or the whole new one. These are simulated at each file operation, and four real runs
   add 10,000 names at once.
-, the cue's text before its last syllable, and where the words before the last
+- The particles' spellings, the cue's text before its last syllable, and where the words before the last
   one begin and end, which affects the timing.
 - That a valid set of files is accepted, as when no fan is left with a blank kind that has no template,
   and that a mistake is reported with the right line. The whole output, headers included, is compared with
