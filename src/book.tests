@@ -86,7 +86,7 @@ test "a reading may be repeated, but not contradicted" {
   }
 }
 
-expect parse_rows("Zxq,,\nQwz,{each("qwz", "큐7", "ㅋㅋ", "큐♡")},\n") fails Mistake {
+expect parse_rows("Zxq,,\nQwz,{each("qwz", "큐7", "ㅋㅋ", "큐♡", "-")},\n") fails Mistake {
   line: 3,
   message: "a reading must be whole Hangul syllables",
 }

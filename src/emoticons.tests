@@ -10,7 +10,7 @@ const mouths: List<Text> = ["0", "3", "o", "D", "P", "v", "w", "ω", "д", "ㅅ"
 
 fn listing(words: [Text]) -> Tables {
   rows = words.map(word => "{word},별\n").join("")
-  Tables { words: tables.parse(:words, "written,reading\n{rows}") }
+  Tables { words: tables.parse_words("written,reading\n{rows}") }
 }
 
 fn with_alphabet() -> Tables {

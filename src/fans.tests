@@ -81,7 +81,7 @@ expect parse_rows("1,민지,vip,\n") fails Mistake {
   message: `there's no template for the kind "vip"`,
 }
 
-expect parse_rows("1,Zxq,,zix\n") fails Mistake {
+expect parse_rows("1,Zxq,,{each("zix", "-")}\n") fails Mistake {
   line: 2,
   message: "a reading must be whole Hangul syllables",
 }

@@ -143,13 +143,13 @@ fn run(options: Options) -> Text {
         any load_book(_, _) returned names { names.has_answered(parsed, given) }
       }
     })
-      and (any tables.parse(kind, _) returned parsed { kind is :digits and used.digits == parsed })
-      and any tables.parse(kind, _) returned parsed { kind is :words and used.words == parsed }
+      and (any tables.parse_digits(_) returned parsed { used.digits == parsed })
+      and any tables.parse_words(_) returned parsed { used.words == parsed }
   }
 
   readings = Tables {
-    digits: load(options.digits.path(), text => tables.parse(:digits, text)),
-    words: load(options.words.path(), text => tables.parse(:words, text)),
+    digits: load(options.digits.path(), text => tables.parse_digits(text)),
+    words: load(options.words.path(), text => tables.parse_words(text)),
   }
 
   choices = load(options.templates.path(), text => templates.parse(text))

@@ -1,7 +1,7 @@
 // Tables and characters that several modules' tests share.
 import unicode
 import ./glyphs { Glyphs }
-import ./sounds { Reading, Tables }
+import ./sounds { Pronunciation, Reading, Tables }
 
 // Reads entries such as "1=일 2=이".
 pub fn entries(text: Str) -> Map<Text, Reading> {
@@ -14,10 +14,24 @@ pub fn entries(text: Str) -> Map<Text, Reading> {
   entries
 }
 
+// Reads entries such as "luna=루나 ෆ=-".
+pub fn word_entries(text: Str) -> Map<Text, Pronunciation> {
+  var words = Map<Text, Pronunciation>()
+  for entry in text.words() {
+    if entry.strip_suffix("=-") is some(written) {
+      words[written] = :silent
+    } else {
+      for written, reading in entries(entry) { words[written] = :spoken(reading) }
+    }
+  }
+
+  words
+}
+
 pub fn tables() -> Tables {
   Tables {
     digits: entries("0=공 1=일 2=이 3=삼 4=사 5=오 6=육 7=칠 8=팔 9=구 10=십 1000=천 1004=천사"),
-    words: entries("luna=루나 moon=문 angel=엔젤 me=미 s=에스 2ne1=투애니원 ㅋㅋ=크크"),
+    words: word_entries("luna=루나 moon=문 angel=엔젤 me=미 s=에스 2ne1=투애니원 ㅋㅋ=크크"),
   }
 }
 

@@ -7,7 +7,7 @@ import ./words { without_trailing_decorations }
 
 pub data Line { fan: Fan, text: Text, cue: Text?, syllables: Size }
 
-// `unlisted` is the word that the tables lack. It's none if the name has only decorations.
+// `unlisted` is the word that the tables lack. It's none if nothing in the name is spoken.
 pub data Query { fan: Fan, unlisted: Text? }
 
 pub data Script { lines: List<Line>, queries: List<Query> }

@@ -32,7 +32,10 @@ fn Reading.append(edit self, next: Reading) {
   @ending = next.ending
 }
 
-pub data Tables { digits: Map<Text, Reading> = Map(), words: Map<Text, Reading> = Map() }
+// What the words table says of a word. A silent one is printed, but the performer skips it.
+pub type Pronunciation = spoken(Reading) | silent
+
+pub data Tables { digits: Map<Text, Reading> = Map(), words: Map<Text, Pronunciation> = Map() }
 
 // The entries that a number is read by, in order. One that has its own entry is read that way. A
 // round one, such as 2000, is its first digit and then the entry for 1000. Any other is read a
@@ -85,18 +88,23 @@ spec fn final_number(word: [Glyph]) -> [Glyph]? {
   word[start..]
 }
 
-type Part = hangul(Reading) | listed(Reading) | unknown([Glyph])
+type Part = hangul(Reading) | listed(Reading) | silent | unknown([Glyph])
 
 fn Tables.look_up(self, word: [Glyph]) -> Part {
-  if @words.get(text_of(word)) is some(reading) { :listed(reading) } else { :unknown(word) }
+  match @words.get(text_of(word)) {
+    some(:spoken(reading)) => :listed(reading)
+    some(:silent) => :silent
+    none => :unknown(word)
+  }
 }
 
-// A word takes as many syllables as its reading has, or else one for each letter.
+// A word takes as many syllables as its reading has, none if it's silent, or else one for each
+// letter.
 spec fn Tables.listed_syllables(self, word: [Glyph]) -> Int {
-  if @words.get(text_of(word)) is some(reading) {
-    reading.text.char_count()
-  } else {
-    words.spoken(word).size
+  match @words.get(text_of(word)) {
+    some(:spoken(reading)) => reading.text.char_count()
+    some(:silent) => 0
+    none => words.spoken(word).size
   }
 }
 
@@ -116,6 +124,7 @@ pub spec fn Tables.syllables(self, glyphs: [Glyph]) -> Int {
 spec fn syllables_of(part: Part) -> Int {
   match part {
     :hangul(reading) | :listed(reading) => reading.text.char_count()
+    :silent => 0
     :unknown(word) => words.spoken(word).size
   }
 }
@@ -131,8 +140,10 @@ fn Tables.read_word(self, word: [Glyph]) -> List<Part> {
   claim if Reading.of_hangul(word) is some(reading) { result == [:hangul(reading)] }
   claim if word.last() is some(last) and last.kind is :letter | :digit {
     part = result[result.size - 1]
-    if @words.get(text_of(word)) is some(reading) {
+    if @words.get(text_of(word)) is some(:spoken(reading)) {
       part == :listed(reading)
+    } else if @words.get(text_of(word)) is some(:silent) {
+      result == [:silent]
     } else if final_number(word) is some(number) {
       if @read_number(number) is some(reading) {
         part == :listed(reading)
@@ -148,7 +159,7 @@ fn Tables.read_word(self, word: [Glyph]) -> List<Part> {
 
   whole = @look_up(word)
   number_start = words.start_of_last_run(word, is_digit)
-  if whole is :listed(_) or number_start == word.size { return [whole] }
+  if whole is :listed(_) | :silent or number_start == word.size { return [whole] }
 
   // The digits that end 1,000 or 3.10 aren't a number of their own.
   stem = without_trailing_decorations(word[..number_start])
@@ -163,18 +174,30 @@ fn Tables.read_word(self, word: [Glyph]) -> List<Part> {
 pub type FinalSound =
   | known(Ending)
   | unlisted(Text)  // The tables lack this word or number.
-  | silent          // There's nothing but decorations.
+  | silent          // There's nothing but decorations and silent words.
+
+spec fn Tables.is_marked_silent(self, word: [Glyph]) -> Bool {
+  @words.get(text_of(word)) is some(:silent)
+    and every glyph in word { glyph.kind is not :syllable(_) }
+}
+
+// The name up to the end of its last word that isn't silent.
+spec fn Tables.without_silent_end(self, glyphs: [Glyph]) -> [Glyph] {
+  name = without_trailing_decorations(glyphs)
+  if name.is_empty() or not @is_marked_silent(words.last_word(name)) { return name }
+  @without_silent_end(name[..name.size - words.last_word(name).size])
+}
 
 pub fn Tables.final_sound(self, glyphs: [Glyph]) -> FinalSound {
   claim never panics
-  claim (result is :silent) == glyphs.all(is_decoration)
+  claim (result is :silent) == @without_silent_end(glyphs).is_empty()
 
-  // **Never guessed.** The sound comes from the name's last syllable, or else from a table.
-  claim if without_trailing_decorations(glyphs).last() is some(last) {
-    word = words.last_word(without_trailing_decorations(glyphs))
+  // **Never guessed.** The sound comes from the last syllable that's spoken, or else from a table.
+  claim if @without_silent_end(glyphs).last() is some(last) {
+    word = words.last_word(@without_silent_end(glyphs))
     if last.kind is :syllable(ending) {
       result == :known(ending)
-    } else if @words.get(text_of(word)) is some(reading) {
+    } else if @words.get(text_of(word)) is some(:spoken(reading)) {
       result == :known(reading.ending)
     } else if final_number(word) is some(number) {
       if @number_ending(number) is some(ending) {
@@ -187,14 +210,18 @@ pub fn Tables.final_sound(self, glyphs: [Glyph]) -> FinalSound {
     }
   }
 
-  name = without_trailing_decorations(glyphs)
-  if name.is_empty() { return :silent }
-
-  parts = @read_word(words.last_word(name))
-  match parts[parts.size - 1] {
-    :hangul(reading) | :listed(reading) => :known(reading.ending)
-    :unknown(word) => :unlisted(text_of(word))
+  var name = without_trailing_decorations(glyphs)
+  while not name.is_empty() {
+    word = words.last_word(name)
+    parts = @read_word(word)
+    match parts[parts.size - 1] {
+      :hangul(reading) | :listed(reading) => return :known(reading.ending)
+      :unknown(missing) => return :unlisted(text_of(missing))
+      :silent => name = without_trailing_decorations(name[..name.size - word.size])
+    }
   }
+
+  :silent
 }
 
 // Whatever else the tables hold, a Hangul name followed by a number such as 0412 isn't queried if
@@ -234,32 +261,36 @@ fn Part.syllables(self) -> Size {
 
   match self {
     :hangul(reading) | :listed(reading) => reading.syllables()
+    :silent => 0
     :unknown(word) => word.count(glyph => not is_decoration(glyph))  // This is only for timing.
   }
 }
 
-fn Part.text(self) -> Text {
+fn Part.text(self) -> Text? {
   match self {
     :hangul(reading) | :listed(reading) => reading.text
+    :silent => none
     :unknown(word) => text_of(word)
   }
 }
 
+spec fn last_spoken(parts: [Part]) -> Part? { parts.filter(part => part is not :silent).last() }
+
 fn cue_for(parts: [Part]) -> Text? {
-  claim (result is not none) == parts.any(part => part is :listed(_))
-  claim if result is some(cue) and parts.last() is some(:hangul(reading) | :listed(reading)) {
+  claim (result is not none) == parts.any(part => part is :listed(_) | :silent)
+  claim if result is some(cue) and last_spoken(parts) is some(:hangul(reading) | :listed(reading)) {
     hangul.ends_in(cue, reading.ending)
   }
 
-  if not parts.any(part => part is :listed(_)) { return none }
-  spoken = parts.map(part => part.text())
+  if not parts.any(part => part is :listed(_) | :silent) { return none }
+  spoken = parts.filter_map(part => part.text())
   spoken.join(" ")
 }
 
 fn Tables.parts(self, glyphs: [Glyph]) -> List<Part> {
   claim result.sum(part => syllables_of(part)) == @syllables(glyphs)
   claim if @final_sound(glyphs) is :known(ending) {
-    result.last() is some(:hangul(reading) | :listed(reading)) and reading.ending == ending
+    last_spoken(result) is some(:hangul(reading) | :listed(reading)) and reading.ending == ending
   }
 
   claim if result.last() is some(:hangul(reading)) {

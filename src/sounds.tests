@@ -17,7 +17,7 @@ test "a foreign word ends as its reading does" {
 }
 
 test "a word finds its own entry in any case, width or font" {
-  tables = Tables { words: samples.entries("kane=케인 kané=카네 ガク=가쿠 ke$ha=케샤 ⓙⓔ=제") }
+  tables = Tables { words: samples.word_entries("kane=케인 kané=카네 ガク=가쿠 ke$ha=케샤 ⓙⓔ=제") }
   name = each("𝓚𝓪𝓷𝓮\u{301}", "Ｋａｎｅ\u{301}", "ｶﾞｸ", "Ｋｅ＄ｈａ", "Ⓙⓔ")
   expect tables.final_sound(Glyphs.of(name)) == :known(:vowel)
 }
@@ -99,4 +99,40 @@ test "a Hangul filler beside a heart, a face or an amount is read as a space" {
   expect sound("민지:3{filler}") == :unlisted(":3")
   expect sound("민지100${filler}") == :unlisted("100$")
   expect sound("민지{filler}0_0") == :unlisted("0_0")
+}
+
+fn with_silent_words() -> Tables {
+  Tables { ..samples.tables(), words: samples.word_entries("luna=루나 ෆ=- ㅋㅋ=- xx=- x3=- t_t=-") }
+}
+
+test "a name ends as its last word that isn't silent does" {
+  (name, expected) = each(
+    ("민준ෆ", FinalSound.known(:consonant)),
+    ("★하늘ㅋㅋ★", :known(:rieul)),
+    ("xX_Luna_Ｘｘ", :known(:vowel)),
+    ("민지7 ㅋㅋ♡ ෆ", :known(:rieul)),
+    ("민지ෆ7", :known(:rieul)),
+    ("민지x3", :known(:vowel)),
+    ("민준T_T", :known(:consonant)),
+    ("민준Zxq ෆ", :unlisted("zxq")),
+    ("민준ෆ300 ෆ", :unlisted("300")),
+    ("민준ㅋㅋㅋ", :unlisted("ㅋㅋㅋ")),
+    ("민준ㅋㅋෆ", :unlisted("ㅋㅋෆ")),
+    ("민준7ㅋㅋ", :unlisted("7ㅋㅋ")),
+    ("Luna♡ㅋㅋ", :unlisted("luna♡ㅋㅋ")),
+    ("ෆ", :silent),
+    ("♡ㅋㅋ ෆ♡", :silent),
+  )
+  expect with_silent_words().final_sound(Glyphs.of(name)) == expected
+}
+
+test "a silent word takes no time, and makes a cue that leaves it out" {
+  (name, syllables, cue) = each(
+    ("민준ෆ", 2, "민준"),
+    ("ෆ소라", 2, "소라"),
+    ("별ෆ ㅋㅋ빛", 2, "별 빛"),
+    ("ㅋㅋ-7", 1, "칠"),
+    ("Zxq ෆ 공주", 5, "zxq 공주"),
+  )
+  expect with_silent_words().speech(Glyphs.of(name)) == Speech { syllables, cue }
 }

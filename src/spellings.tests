@@ -40,7 +40,7 @@ test "a query is answered by adding the word that it names to the table" {
   for letter in cased + styled_letters + "ガｶ星ㅋﾻ%％".char_list() {
     name = Glyphs.of("민지x{letter}")
     :unlisted(word) = Tables {}.final_sound(name) else panic("empty tables lack every word")
-    answered = Tables { words: tables.parse(:words, "written,reading\n{word},별\n") }
+    answered = Tables { words: tables.parse_words("written,reading\n{word},별\n") }
     expect answered.final_sound(name) == :known(:rieul)
   }
 }

@@ -3,12 +3,12 @@ import csv
 import unicode
 import ./glyphs { Glyph, Glyphs }
 import ./sheets { Mistake }
-import ./sounds { Reading }
+import ./sounds { Pronunciation, Reading }
 import ./words
 
-pub table Kind | rule: Str {
-  digits       | "must be a number, with nothing but digits"
-  words        | "must be one foreign word, with no Hangul, spaces or decorations around it"
+table Kind | rule: Str {
+  digits   | "must be a number, with nothing but digits"
+  words    | "must be one foreign word, with no Hangul, spaces or decorations around it"
 }
 
 data Row { written: Text, reading: Text }
@@ -17,6 +17,10 @@ Row is csv.Csv
 pub fn parse_reading(text: Str, line: Int) -> Reading {
   Reading.of_hangul(Glyphs.of(unicode.trim(text)))
     else fail Mistake { line, message: "a reading must be whole Hangul syllables" }
+}
+
+fn parse_pronunciation(text: Str, line: Int) -> Pronunciation {
+  if unicode.trim(text) == "-" { :silent } else { :spoken(parse_reading(text, line)) }
 }
 
 // An entry that no name could match is a mistake, which would otherwise go unnoticed.
@@ -29,19 +33,29 @@ fn Kind.accepts(self, key: [Glyph]) -> Bool {
   }
 }
 
-pub fn parse(kind: Kind, text: Str) -> Map<Text, Reading> {
-  var entries = Map<Text, Reading>()
+fn parse<T: Equal + Copy + Owned>(
+  kind: Kind,
+  text: Str,
+  parse_cell: fn(Str, Int) -> T fails Mistake,
+) -> Map<Text, T> {
+  var entries = Map<Text, T>()
   for (line, row) in sheets.rows<Row>(text) {
     key = Glyphs.of(unicode.trim(row.written))
     if not kind.accepts(key) {
       fail Mistake { line, message: "\"{row.written}\" {kind.rule}" }
     }
 
-    reading = parse_reading(row.reading, line)
+    reading = parse_cell(row.reading, line)
     if entries.get_or_insert(words.text_of(key), reading) != reading {
       fail Mistake { line, message: "\"{row.written}\" already has a different reading" }
     }
   }
 
   entries
+}
+
+pub fn parse_digits(text: Str) -> Map<Text, Reading> { parse(:digits, text, parse_reading) }
+
+pub fn parse_words(text: Str) -> Map<Text, Pronunciation> {
+  parse(:words, text, parse_pronunciation)
 }
