@@ -506,6 +506,172 @@ test "a time that's out of range is refused" with scenarios {
   with_example(() => expect run_command("{files} {option}").exit_code == 2)
 }
 
+const calling = "template\n\{name:아/야} 고마워\n"
+const silent_words = "written,reading\nLuna,루나\nෆ,-\nㅋㅋ,-\nㅠㅠ, - \nxx,-\n"
+
+fn with_silent_words(fans: Str, templates: Str, scene: fn()) {
+  with_example(() => {
+    write_file("fans.csv", "id,nickname,reading\n{fans}")
+    write_file("templates.csv", templates)
+    write_file("digits.csv", "written,reading\n7,칠\n")
+    write_file("words.csv", silent_words)
+    scene()
+  })
+}
+
+test "a silent word is printed, and the particle fits what comes before it" with scenarios {
+  fans = """
+    f1,민준ෆ,
+    f2,소라ෆ,
+    f3,★하늘ㅋㅋ★,
+    f4,토끼ㅠㅠ♡,
+    f5,민준,
+    """
+  expected = """
+    Segment 1 of 1 (10.8 s)
+      민준ෆ아 고마워  [민준]
+      소라ෆ야 고마워  [소라]
+      ★하늘ㅋㅋ★로 결정  [하늘]
+      토끼ㅠㅠ♡야 고마워  [토끼]
+      민준아 고마워
+
+    Names needing a pronunciation: 0
+
+    """
+  templates = "{calling}\{name:아/야} 고마워\n\{name:으로/로} 결정\n"
+  with_silent_words(fans, templates, () => {
+    expect run_command(files) == CommandResult { stdout: expected }
+  })
+}
+
+test "a silent word anywhere in a name is left out of its cue" with scenarios {
+  fans = """
+    f1,ෆ소라,
+    f2,별ෆ빛,
+    f3,Luna ㅋㅋ ෆ,
+    f4,민지7 ㅋㅋ,
+    f5,민지ෆ7,
+    f6,xX_Luna_Xx,
+    """
+  expected = """
+    Segment 1 of 1 (12.4 s)
+      ෆ소라가 최고  [소라]
+      별ෆ빛이 최고  [별 빛]
+      Luna ㅋㅋ ෆ가 최고  [루나]
+      민지7 ㅋㅋ이 최고  [민지 칠]
+      민지ෆ7이 최고  [민지 칠]
+      xX_Luna_Xx가 최고  [루나]
+
+    Names needing a pronunciation: 0
+
+    """
+  with_silent_words(fans, "template\n\{name:이/가} 최고\n", () => {
+    expect run_command(files) == CommandResult { stdout: expected }
+  })
+}
+
+test "a silent word is looked up whole" with scenarios {
+  fans = """
+    f1,민준ㅋㅋ,
+    f2,민준ㅋㅋㅋ,
+    f3,Lunaㅋㅋ,
+    """
+  expected = """
+    Segment 1 of 1 (2.2 s)
+      민준ㅋㅋ아 고마워  [민준]
+
+    Names needing a pronunciation: 2
+      f2: 민준ㅋㅋㅋ  [no reading for ㅋㅋㅋ]
+      f3: Lunaㅋㅋ  [no reading for lunaㅋㅋ]
+
+    """
+  with_silent_words(fans, calling, () => {
+    expect run_command(files) == CommandResult { stdout: expected }
+  })
+}
+
+test "a silent word in a template takes no time, and gives no cue" with scenarios {
+  fans = """
+    f1,민준,
+    f2,소라,
+    f3,하늘ㅋㅋ,
+    """
+  expected = """
+    Segment 1 of 2 (4.4 s)
+      민준아 고마워 ㅋㅋ
+      소라야 고마워 ㅋㅋ
+
+    Segment 2 of 2 (2.2 s)
+      하늘ㅋㅋ아 고마워 ㅋㅋ  [하늘]
+
+    Names needing a pronunciation: 0
+
+    """
+  with_silent_words(fans, "template\n\{name:아/야} 고마워 ㅋㅋ\n", () => {
+    expect run_command("{files} --segment-seconds 5") == CommandResult { stdout: expected }
+  })
+}
+
+test "a fan's reading and the book outrank a silent word" with scenarios {
+  fans = """
+    f1,민준ㅋㅋ,민준 크크
+    f2,소라ㅠㅠ,
+    f3,토끼ㅠㅠ,
+    """
+  expected = """
+    Segment 1 of 1 (7.4 s)
+      민준ㅋㅋ야 고마워  [민준크크]
+      소라ㅠㅠ아 고마워  [소라엉엉]
+      토끼ㅠㅠ야 고마워  [토끼]
+
+    Names needing a pronunciation: 0
+
+    """
+  with_silent_words(fans, calling, () => {
+    write_file("names.csv", "nickname,reading,id\n'소라ㅠㅠ,소라 엉엉,\n'토끼ㅠㅠ,,\n")
+    expect run_command(reading_book) == CommandResult { stdout: expected }
+  })
+}
+
+test "a reading of - is refused in any other file, or beside a spoken one" with scenarios {
+  not_hangul = "line 2: a reading must be whole Hangul syllables"
+  (file, text, message) = each(
+    ("words.csv", "{silent_words}ㅋㅋ,크크\n", `line 7: "ㅋㅋ" already has a different reading`),
+    ("digits.csv", "written,reading\n7,-\n", not_hangul),
+    ("names.csv", "nickname,reading,id\nZxq,-,\n", not_hangul),
+    ("fans.csv", "id,nickname,reading\nf1,민준ෆ,-\n", not_hangul),
+  )
+  with_silent_words("f1,민준ෆ,\n", calling, () => {
+    write_file(file, text)
+    command = if file == "names.csv" { reading_book } else { files }
+    expect run_command(command) == refusal("{file}: {message}")
+  })
+}
+
+test "a name of silent words alone is queried, until the book answers it" with scenarios {
+  queried = """
+    Names needing a pronunciation: 2
+      f1: ෆ  [only decorations]
+      f2: Zxq ෆ  [no reading for zxq]
+
+    """
+  answered = """
+    Segment 1 of 1 (4.4 s)
+      ෆ야 고마워  [하트]
+      Zxq ෆ야 고마워  [지큐]
+
+    Names needing a pronunciation: 0
+
+    """
+  with_silent_words("f1,ෆ,\nf2,Zxq ෆ,\n", calling, () => {
+    expect run_command(adding_queries) == added(2, queried)
+    expect read_file("names.csv") == "\u{feff}nickname,reading,id\n'ෆ,,\n'Zxq ෆ,,\n"
+
+    write_file("names.csv", "nickname,reading,id\n'ෆ,하트,\n'Zxq ෆ,지큐,\n")
+    expect run_command(adding_queries) == added(0, answered)
+  })
+}
+
 // The model builds each nickname and line from pieces whose sound and length are written out here
 // by hand. It calls none of the program's code.
 type Sound = vowel | rieul | consonant
