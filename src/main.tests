@@ -730,10 +730,33 @@ table Phrase | kind: Kind | before: Str | slot: Str | forms: [Str; 3] | after: S
   loved    | :blank  | ""        | `{name:을/를}`   | ["를", "을", "을"]     | " 사랑해" | 3
 }
 
-data Nickname { opening: Decoration?, end: End, closing: List<Decoration> }
+table SilentWord | text: Str {
+  heart          | "ෆ"
+  cross          | "xX"
+  face           | "x3"
+}
+
+data Nickname {
+  opening: Decoration?,
+  silent_before: List<SilentWord> = [],
+  end: End,
+  silent_after: List<SilentWord> = [],
+  closing: List<Decoration>,
+}
+
+fn Nickname.words(self) -> Text {
+  before = @silent_before.map(word => "{word.text} ").join("")
+  after = @silent_after.map(word => " {word.text}").join("")
+  "{before}{@end.text}{after}".trim()
+}
+
+// With a silent word, even a Hangul name has a cue.
+fn Nickname.note(self) -> Str {
+  if @end.note.is_empty() and @words() != @end.text { @end.text } else { @end.note }
+}
 
 fn Nickname.text(self) -> Text {
-  "{@opening?.text else ""}{@end.text}{@closing.map(each => "{each.text}").join("")}"
+  "{@opening?.text else ""}{@words()}{@closing.map(each => "{each.text}").join("")}"
 }
 
 // A fan has a first row, and perhaps others. `place` puts each anywhere in the list.
@@ -770,9 +793,16 @@ fn templates_file() -> Text {
   "kind,template\n{rows.join("")}"
 }
 
-// Only the end of a nickname is spoken, and no two ends are alike.
+fn write_model_files(people: [Person]) {
+  spoken = read_file("words.csv") else panic("the example has a words table")
+  write_file("words.csv", spoken + SilentWord.all.map(word => "{word.text},-\n").join(""))
+  write_file("fans.csv", fans_file(people))
+  write_file("templates.csv", templates_file())
+}
+
+// The book compares all of a nickname's words, silent or not.
 fn Nickname.matches(self, other: Nickname) -> Bool {
-  @end == other.end and (@end != :nothing or @text() == other.text())
+  @words() == other.words() and (not @words().is_empty() or @text() == other.text())
 }
 
 data BookRow { nickname: Nickname, reading: OwnReading?, id: u8? }
@@ -821,7 +851,7 @@ fn lines_and_queries(people: [Person], rows: [BookRow]) -> (List<ModelLine>, Lis
     (name_syllables, note) = if reading is some(own) {
       (own.syllables, own.note)
     } else {
-      (end.syllables, end.note)
+      (end.syllables, person.nickname.note())
     }
 
     brackets = if note.is_empty() { "" } else { "  [{note}]" }
@@ -878,8 +908,7 @@ fn expected_report(people: [Person], timing: Timing, rows: [BookRow] = []) -> Te
 fn expect_model(people: [Person], timing: Timing) {
   pace = "--syllable-ms {timing.syllable_ms} --pause-ms {timing.pause_ms}"
   with_example(() => {
-    write_file("fans.csv", fans_file(people))
-    write_file("templates.csv", templates_file())
+    write_model_files(people)
     expect run_command("{files} --segment-seconds {timing.seconds} {pace}")
       == CommandResult { stdout: expected_report(people, timing) }
   })
@@ -920,6 +949,25 @@ test "matches the model for every kind of name, listed twice" with scenarios {
   expect_model(people, timing)
 }
 
+test "matches the model for every kind of name, with silent words on either side" with scenarios {
+  sides: List<List<SilentWord>> = [[], [:heart], [:cross, :face]]
+  var people = List<Person>()
+  for end in End.all {
+    for silent_before in sides {
+      for silent_after in sides {
+        people.push(Person {
+          nickname: Nickname { opening: none, silent_before, end, silent_after, closing: [:heart] },
+          reading: :vowel,
+          first: Mention { place: 0, kind: :viewer, gives_reading: false, pads_cells: false },
+          repeats: [],
+        })
+      }
+    }
+  }
+
+  expect_model(people, :odd)
+}
+
 fn with_added_rows(people: [Person], take rows: List<BookRow>) -> List<BookRow> {
   for (id, _) in mentions_of(people) {
     nickname = people[id].nickname
@@ -950,7 +998,12 @@ test "matches the model with a book" (people: List<Person>, drafts: List<(BookRo
   for (draft, like) in drafts {
     var row = copy draft
     if like is some(pick) and not people.is_empty() {
-      row.nickname.end = people[pick % people.size].nickname.end
+      row.nickname = Nickname {
+        ..people[pick % people.size].nickname,
+        opening: draft.nickname.opening,
+        closing: draft.nickname.closing,
+      }
+
       row.id = row.id.map(id => u8(id % people.size))
     }
 
@@ -959,8 +1012,7 @@ test "matches the model with a book" (people: List<Person>, drafts: List<(BookRo
 
   for cells in book_cells(rows) { csv.add_exact_row(edit text, cells, ',') }
   with_example(() => {
-    write_file("fans.csv", fans_file(people))
-    write_file("templates.csv", templates_file())
+    write_model_files(people)
     write_file("names.csv", text)
     ran = run_command("{adding_queries} --segment-seconds {Timing.usual.seconds}")
     saved = read_file("names.csv") else panic("the book was written above")
