@@ -90,8 +90,10 @@ spec fn final_number(word: [Glyph]) -> [Glyph]? {
 
 type Part = hangul(Reading) | listed(Reading) | silent | unknown([Glyph])
 
+fn Tables.entry(self, word: [Glyph]) -> Pronunciation? { @words.get(text_of(word)) }
+
 fn Tables.look_up(self, word: [Glyph]) -> Part {
-  match @words.get(text_of(word)) {
+  match @entry(word) {
     some(:spoken(reading)) => :listed(reading)
     some(:silent) => :silent
     none => :unknown(word)
@@ -129,12 +131,27 @@ spec fn syllables_of(part: Part) -> Int {
   }
 }
 
+spec fn ending_of(part: Part?) -> Ending? {
+  if part is some(:hangul(reading) | :listed(reading)) { reading.ending } else { none }
+}
+
+// A silent word is one silent part, and any other word's last part is spoken.
+spec fn Tables.is_read_as(self, word: [Glyph], parts: [Part]) -> Bool {
+  if @is_marked_silent(word) { return parts == [:silent] }
+  parts.last() is some(last) and last is not :silent
+}
+
 // Returns the word as one part, or as two if it's a name followed by a number, such as Luna7.
 // Letters are only looked up as a whole word, since the end of "Rhyme" doesn't sound like "me".
 fn Tables.read_word(self, word: [Glyph]) -> List<Part> {
   claim result.size > 0
   claim if words.is_word(word) {
     result.sum(part => syllables_of(part)) == @word_syllables(word)
+  }
+
+  claim if words.is_word(word) { @is_read_as(word, result) }
+  claim if words.is_word(word) and word.last()?.kind is some(:syllable(ending)) {
+    ending_of(result.last()) == ending
   }
 
   claim if Reading.of_hangul(word) is some(reading) { result == [:hangul(reading)] }
@@ -146,9 +163,9 @@ fn Tables.read_word(self, word: [Glyph]) -> List<Part> {
       result == [:silent]
     } else if final_number(word) is some(number) {
       if @read_number(number) is some(reading) {
-        part == :listed(reading)
+        part == :listed(reading) and @number_ending(number) == reading.ending
       } else {
-        part == :unknown(number)
+        part == :unknown(number) and @number_ending(number) is none
       }
     } else {
       part == :unknown(word)
@@ -177,12 +194,13 @@ pub type FinalSound =
   | silent          // There's nothing but decorations and silent words.
 
 spec fn Tables.is_marked_silent(self, word: [Glyph]) -> Bool {
-  @words.get(text_of(word)) is some(:silent)
-    and every glyph in word { glyph.kind is not :syllable(_) }
+  @entry(word) is some(:silent) and every glyph in word { glyph.kind is not :syllable(_) }
 }
 
 // The name up to the end of its last word that isn't silent.
 spec fn Tables.without_silent_end(self, glyphs: [Glyph]) -> [Glyph] {
+  claim result.size <= glyphs.size
+
   name = without_trailing_decorations(glyphs)
   if name.is_empty() or not @is_marked_silent(words.last_word(name)) { return name }
   @without_silent_end(name[..name.size - words.last_word(name).size])
@@ -210,10 +228,22 @@ pub fn Tables.final_sound(self, glyphs: [Glyph]) -> FinalSound {
     }
   }
 
+  claim if result is :known(ending) {
+    ending_of(@read_word(words.last_word(@without_silent_end(glyphs))).last()) == ending
+  }
+
   var name = without_trailing_decorations(glyphs)
   while not name.is_empty() {
+    decreases name.size
+    invariant if name.last() is some(last) { not is_decoration(last) }
+    invariant @without_silent_end(name) == @without_silent_end(glyphs)
+
+    prove without_trailing_decorations(name) == name
     word = words.last_word(name)
+    prove words.is_word(word)
     parts = @read_word(word)
+    prove (parts[parts.size - 1] is :silent) == @is_marked_silent(word)
+    prove if not @is_marked_silent(word) { @without_silent_end(glyphs) == name }
     match parts[parts.size - 1] {
       :hangul(reading) | :listed(reading) => return :known(reading.ending)
       :unknown(missing) => return :unlisted(text_of(missing))
@@ -289,9 +319,7 @@ fn cue_for(parts: [Part]) -> Text? {
 
 fn Tables.parts(self, glyphs: [Glyph]) -> List<Part> {
   claim result.sum(part => syllables_of(part)) == @syllables(glyphs)
-  claim if @final_sound(glyphs) is :known(ending) {
-    last_spoken(result) is some(:hangul(reading) | :listed(reading)) and reading.ending == ending
-  }
+  claim if @final_sound(glyphs) is :known(ending) { ending_of(last_spoken(result)) == ending }
 
   claim if result.last() is some(:hangul(reading)) {
     without_trailing_decorations(glyphs).last() is some(last)
@@ -301,6 +329,17 @@ fn Tables.parts(self, glyphs: [Glyph]) -> List<Part> {
   all_words = words.split(glyphs)
   parts = all_words.flat_map(word => @read_word(word))
   prove if all_words.last() is some(word) { parts.last() == @read_word(word).last() }
+  spec pieces = all_words.map(word => @read_word(word))
+  prove parts == pieces.flat_map(piece => piece) by {
+    flat_map_same(all_words, word => @read_word(word), pieces, piece => piece)
+  }
+
+  proof parts_add_up(self, all_words, word => @read_word(word))
+  proof last_spoken_word_decides(self, glyphs, pieces)
+  prove if not @without_silent_end(glyphs).is_empty() {
+    last_spoken(parts) == @read_word(words.last_word(@without_silent_end(glyphs))).last()
+  }
+
   parts
 }
 

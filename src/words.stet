@@ -78,8 +78,17 @@ pub spec fn is_word(glyphs: [Glyph]) -> Bool {
   last.kind is :letter | :digit and every glyph in glyphs { glyph.kind is not :syllable(_) | :gap }
 }
 
+// A text's words are those before its last word, and then that one.
+pub spec fn words_in(glyphs: [Glyph]) -> [[Glyph]] {
+  opaque
+  rest = without_trailing_decorations(glyphs)
+  if rest.is_empty() { return [] }
+  words_in(rest[..rest.size - last_word(rest).size]) + [last_word(rest)]
+}
+
 pub fn split(glyphs: [Glyph]) -> List<[Glyph]> {
   claim terminates
+  claim result == words_in(glyphs)
   claim if glyphs.all(is_decoration) {
     result.is_empty()
   } else {
@@ -95,6 +104,7 @@ pub fn split(glyphs: [Glyph]) -> List<[Glyph]> {
     decreases rest.size
     invariant if rest.last() is some(last) { not is_decoration(last) }
     invariant spoken(rest) + words.reversed().flat_map(word => spoken(word)) == spoken(glyphs)
+    invariant words_in(rest) + words.reversed() == words_in(glyphs)
     invariant every word in words { is_word(word) }
     invariant if words.is_empty() {
       rest == without_trailing_decorations(glyphs)

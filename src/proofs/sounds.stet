@@ -1,4 +1,4 @@
-// Lemmas about counting syllables.
+// Lemmas about counting syllables, and skipping silent words.
 part of sounds
 
 proof fn hangul_is_timed(tables: Tables, list: [[Glyph]]) {
@@ -37,4 +37,36 @@ proof fn one_char_each(syllables: [Glyph]) {
     one_char_each(syllables[..syllables.size - 1])
     prove last.text.bytes.char_count() == 1
   }
+}
+
+proof fn last_spoken_word_decides(tables: Tables, glyphs: [Glyph], pieces: [List<Part>]) {
+  require pieces.size == words.words_in(glyphs).size
+  require every at, word in words.words_in(glyphs) { tables.is_read_as(word, pieces[at]) }
+  claim if not tables.without_silent_end(glyphs).is_empty() {
+    at = words.words_in(tables.without_silent_end(glyphs)).size - 1
+    0 <= at < pieces.size
+      and words.words_in(glyphs)[at] == words.last_word(tables.without_silent_end(glyphs))
+      and last_spoken(pieces.flat_map(piece => piece)) == pieces[at].last()
+  }
+
+  name = without_trailing_decorations(glyphs)
+  if pieces.last() is some(last) {
+    earlier = pieces[..pieces.size - 1]
+    word = words.last_word(name)
+    prove words.words_in(glyphs) == words.words_in(name[..name.size - word.size]) + [word]
+    last_spoken_word_decides(tables, name[..name.size - word.size], earlier)
+    prove words.words_in(name) == words.words_in(glyphs)
+    prove tables.is_read_as(word, last)
+    prove pieces.flat_map(piece => piece) == earlier.flat_map(piece => piece) + last
+    filter_join(earlier.flat_map(piece => piece), last, part => part is not :silent)
+  }
+}
+
+proof fn parts_add_up(tables: Tables, list: [[Glyph]], read: fn([Glyph]) -> List<Part>) {
+  require every word in list {
+    read(word).sum(part => syllables_of(part)) == tables.word_syllables(word)
+  }
+
+  claim list.flat_map(read).sum(part => syllables_of(part))
+    == list.sum(word => tables.word_syllables(word))
 }
