@@ -312,14 +312,27 @@ fn cue_for(parts: [Part]) -> Text? {
     hangul.ends_in(cue, reading.ending)
   }
 
+  // **A silent word adds nothing to the cue,** not even a space.
+  claim if result is some(cue) {
+    cue == parts.filter(part => part is not :silent).map(part => part.text() else "").join(" ")
+  }
+
   if not parts.any(part => part is :listed(_) | :silent) { return none }
   spoken = parts.filter_map(part => part.text())
   spoken.join(" ")
 }
 
+spec fn Tables.spoken_words(self, glyphs: [Glyph]) -> [[Glyph]] {
+  words.split(glyphs).filter(word => not @is_marked_silent(word))
+}
+
 fn Tables.parts(self, glyphs: [Glyph]) -> List<Part> {
   claim result.sum(part => syllables_of(part)) == @syllables(glyphs)
   claim if @final_sound(glyphs) is :known(ending) { ending_of(last_spoken(result)) == ending }
+
+  claim every word in words.split(glyphs) {
+    if @is_marked_silent(word) { result.has(:silent) }
+  }
 
   claim if result.last() is some(:hangul(reading)) {
     without_trailing_decorations(glyphs).last() is some(last)
@@ -332,6 +345,14 @@ fn Tables.parts(self, glyphs: [Glyph]) -> List<Part> {
   spec pieces = all_words.map(word => @read_word(word))
   prove parts == pieces.flat_map(piece => piece) by {
     flat_map_same(all_words, word => @read_word(word), pieces, piece => piece)
+  }
+
+  prove every piece in pieces {
+    if piece == [:silent] { parts.has(:silent) }
+  }
+
+  prove every at, word in all_words {
+    if @is_marked_silent(word) { pieces[at] == [:silent] }
   }
 
   proof parts_add_up(self, all_words, word => @read_word(word))
@@ -355,6 +376,12 @@ pub fn Tables.speech(self, glyphs: [Glyph]) -> Speech {
 
   claim result.syllables == @syllables(glyphs)
 
+  // **A silent word takes no time,** and there's a cue to tell the performer to skip it.
+  claim result.syllables == @spoken_words(glyphs).sum(word => @word_syllables(word))
+  claim every word in words.split(glyphs) {
+    if @is_marked_silent(word) { result.cue is not none }
+  }
+
   // **No Hangul goes untimed,** whatever is around it.
   claim result.syllables >= glyphs.count(is_syllable)
   claim if not glyphs.any(glyph => glyph.kind is :letter | :digit) {
@@ -362,6 +389,7 @@ pub fn Tables.speech(self, glyphs: [Glyph]) -> Speech {
   }
 
   parts = @parts(glyphs)
+  proof silence_is_untimed(self, words.split(glyphs))
   proof hangul_is_timed(self, words.split(glyphs))
   Speech { syllables: parts.sum(part => part.syllables()), cue: cue_for(parts) }
 }

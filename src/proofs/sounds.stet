@@ -70,3 +70,15 @@ proof fn parts_add_up(tables: Tables, list: [[Glyph]], read: fn([Glyph]) -> List
   claim list.flat_map(read).sum(part => syllables_of(part))
     == list.sum(word => tables.word_syllables(word))
 }
+
+proof fn silence_is_untimed(tables: Tables, list: [[Glyph]]) {
+  require every word in list { words.is_word(word) }
+  claim list.sum(word => tables.word_syllables(word))
+    == list
+      .filter(word => not tables.is_marked_silent(word))
+      .sum(word => tables.word_syllables(word))
+
+  prove every word in list {
+    if tables.is_marked_silent(word) { tables.word_syllables(word) == 0 }
+  }
+}
