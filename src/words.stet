@@ -86,6 +86,10 @@ pub spec fn words_in(glyphs: [Glyph]) -> [[Glyph]] {
   words_in(rest[..rest.size - last_word(rest).size]) + [last_word(rest)]
 }
 
+proof fn decorations_add_no_word(glyphs: [Glyph]) {
+  claim words_in(without_trailing_decorations(glyphs)) == words_in(glyphs)
+}
+
 pub fn split(glyphs: [Glyph]) -> List<[Glyph]> {
   claim terminates
   claim result == words_in(glyphs)
@@ -117,6 +121,10 @@ pub fn split(glyphs: [Glyph]) -> List<[Glyph]> {
       prove rest == rest[..rest.size - word.size] + word
     }
 
+    spec earlier = rest[..rest.size - word.size]
+    prove without_trailing_decorations(rest) == rest
+    prove words_in(rest) == words_in(earlier) + [word] by { unfold words_in(rest) 1 }
+    proof decorations_add_no_word(earlier)
     prove (words + [word]).reversed() == [word] + words.reversed()
     proof flat_map_join([word], words.reversed(), each => spoken(each))
     words.push(word)
