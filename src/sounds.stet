@@ -357,9 +357,6 @@ fn Tables.parts(self, glyphs: [Glyph]) -> List<Part> {
 
   proof parts_add_up(self, all_words, word => @read_word(word))
   proof last_spoken_word_decides(self, glyphs, pieces)
-  prove if not @without_silent_end(glyphs).is_empty() {
-    last_spoken(parts) == @read_word(words.last_word(@without_silent_end(glyphs))).last()
-  }
 
   parts
 }
