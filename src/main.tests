@@ -336,6 +336,21 @@ test "a fan's reading outranks the book's rows, which outrank the tables" with s
   )
 }
 
+test "a row with no nickname answers an empty one, and one for 2NE1 doesn't answer <32NE1"
+    with scenarios {
+  expected = """
+    Segment 1 of 1 (4.6 s)
+      이 최고!  [익명]
+      <32NE1이 최고!  [32ne 일]
+
+    Names needing a pronunciation: 0
+
+    """
+  with_book("f1,,,\nf2,<32NE1,,\n", "nickname,reading\n,익명\n2NE1,투애니원\n", () => {
+    expect run_command(reading_book) == CommandResult { stdout: expected }
+  })
+}
+
 test "the book doesn't read a template's words" with scenarios {
   with_book("f1,민준,,\n", "nickname,reading\n최고,가장좋아\n", () => {
     expect run_command(reading_book).stdout.starts_with("Segment 1 of 1 (2.0 s)\n  민준이 최고!\n")

@@ -4,7 +4,7 @@ set -eu
 
 printf 'template\n{name:아/야} 고마워\n' > templates.csv
 printf 'written,reading\n7,칠\n' > digits.csv
-printf 'written,reading\nluna,루나\n' > words.csv
+printf 'written,reading\nluna,루나\nෆ,-\n' > words.csv
 
 thanks() { "$PROGRAM" "$@" --templates templates.csv --digits digits.csv --words words.csv; }
 
@@ -41,6 +41,16 @@ awk 'BEGIN {
 thanks fans.csv > out
 grep -q '♡아 고마워' out
 grep -q 'over the limit' out
+
+# However many silent words end a name, they take no time and leave its particle alone.
+awk 'BEGIN {
+  printf "id,nickname\n1,별"
+  for (n = 0; n < 50000; n++) printf " ෆ♡"
+  print ""
+}' > fans.csv
+thanks fans.csv > out
+grep -q 'ෆ♡아 고마워  \[별\]$' out
+grep -qx 'Segment 1 of 1 (2.0 s)' out
 
 # Four performers add to one book at once. Each shares half of their 4,000 names with the next.
 pids=
