@@ -52,6 +52,7 @@ spec fn Line.is_timed(self, ending: Ending, tables: Tables) -> Bool {
 fn line_for(fan: Fan, ending: Ending, tables: Tables) -> Line {
   claim if final_sound(fan, tables) == :known(ending) { result.name_ends_in(ending) }
   claim result.is_timed(ending, tables)
+  claim if tables.has_silent_word(fan.glyphs) { result.cue is not none }
 
   name = name_speech(fan, tables)
   syllables = name.syllables
@@ -80,6 +81,11 @@ pub fn fill(fans: [Fan], tables: Tables) -> Script {
       and line.text == line.fan.template.fill(line.fan.nickname, ending)
       and line.name_ends_in(ending)
       and line.is_timed(ending, tables)
+  }
+
+  // A name with a silent word has a cue, so that the performer knows to skip it.
+  claim every line in result.lines {
+    if tables.has_silent_word(line.fan.glyphs) { line.cue is not none }
   }
 
   // A query names the word that's missing, or says that there's no word at all.

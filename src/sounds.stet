@@ -326,6 +326,10 @@ spec fn Tables.spoken_words(self, glyphs: [Glyph]) -> [[Glyph]] {
   words.split(glyphs).filter(word => not @is_marked_silent(word))
 }
 
+pub spec fn Tables.has_silent_word(self, glyphs: [Glyph]) -> Bool {
+  any word in words.split(glyphs) { @is_marked_silent(word) }
+}
+
 fn Tables.parts(self, glyphs: [Glyph]) -> List<Part> {
   claim result.sum(part => syllables_of(part)) == @syllables(glyphs)
   claim if @final_sound(glyphs) is :known(ending) { ending_of(last_spoken(result)) == ending }
@@ -375,9 +379,7 @@ pub fn Tables.speech(self, glyphs: [Glyph]) -> Speech {
 
   // **A silent word takes no time,** and there's a cue to tell the performer to skip it.
   claim result.syllables == @spoken_words(glyphs).sum(word => @word_syllables(word))
-  claim every word in words.split(glyphs) {
-    if @is_marked_silent(word) { result.cue is not none }
-  }
+  claim if @has_silent_word(glyphs) { result.cue is not none }
 
   // **No Hangul goes untimed,** whatever is around it.
   claim result.syllables >= glyphs.count(is_syllable)
