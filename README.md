@@ -44,7 +44,7 @@ Each is a UTF-8 CSV with a header, whose names may be in any case. Other columns
 | Fans | `id` and `nickname`. Optionally a `kind`, and a `reading` of the whole name in Hangul, which outranks the tables |
 | Templates | `template`, and optionally `kind`. Fans of a kind take its templates in turn |
 | Digits | `written`, which is a number, and its `reading` in Hangul |
-| Words | `written`, which is one foreign word, and its `reading` in Hangul |
+| Words | `written`, which is one foreign word, and its `reading` in Hangul, or `-` if the word is silent |
 | Names | `nickname`, its `reading` in Hangul, which is blank until it's answered, and optionally an `id` |
 
 Rows with one `id` are one fan, who is thanked once, for the first `kind` that their rows name.
@@ -54,6 +54,20 @@ A template has one `{name}`, or one name with a particle, as in `{name:이/가}`
 the familiar `이/`. Longer ones build on these, as in `{name:이라/라}고` and `{name:이/}란`.
 
 NOTES.md says how words and numbers are looked up, and what counts as a decoration.
+
+## Silent words
+A reading of just `-` in the words table marks a word that performers don't say. It's printed as it was
+typed, but takes no time, in a name or in a template. The particle fits the last word that's spoken, and the
+name gets a cue that leaves the silent one out. So with the row `ෆ,-`:
+
+```text
+  민준ෆ아 고마워  [민준]
+  별ෆ빛아 고마워  [별 빛]
+```
+
+The word is looked up whole, so an entry for ㅋㅋ covers neither ㅋㅋㅋ nor Lunaㅋㅋ. A fan's own `reading` and
+the book still come first. A name of silent words alone has no final sound, so it's queried as "only
+decorations".
 
 ## The book of names
 `--names FILE` gives a book that keeps the readings of whole names between streams. A row for xXShadowXx
@@ -118,14 +132,16 @@ is. They end at the bytes that are written to standard output, and cover the run
   the final sound.
 - **A final sound is never guessed.** It's that of the fan's reading, their own or the book's, or else of
   the name's last Hangul syllable, the words table's entry for the whole last word, or the last of the
-  entries that its final number is read by. A number is queried only if one of those entries is missing,
-  or if punctuation joins it to other digits. NOTES.md says which entries those are.
+  entries that its final number is read by. The silent words at a name's end are left off first. A number
+  is queried only if one of those entries is missing, or if punctuation joins it to other digits. NOTES.md
+  says which entries those are.
+- **A silent word takes no time,** and a line has a cue if one of its name's words is silent.
 - A reading ends as its own last syllable does. A line's cue ends in the sound that its particle was
   chosen for, and a line has no cue only if the name itself ends in a syllable with that sound.
 - Adding characters that Python calls decorations to the end of a name never changes its final sound, or
   whether that's known.
 - A line's syllables are those of its name, its particle and its template's words. A word counts as its
-  reading does, or one for each letter if it has none, and no Hangul is left out.
+  reading does, or one for each letter if no table has it, and no Hangul is left out.
 - At the pace that the options give, a segment fits its limit unless it's a single line, and it only
   ends when the next line wouldn't fit. How long a performer really takes is an estimate.
 - The report has each line and query once and in order. A header gives its segment's time, rounded up,
@@ -158,6 +174,9 @@ syllable and how it ends. If the two ever disagreed, the program would stop with
   add 10,000 names at once.
 - The particles' spellings, the cue's text before its last syllable, and where the words before the last
   one begin and end, which affects the timing.
+- That a reading of `-` marks a word as silent, and is refused in the other files. That a line's whole cue
+  leaves its silent words out, though the step that joins a cue is proved to skip them, and that one before
+  a number, as in ෆ7, makes a cue too.
 - That a valid set of files is accepted, as when no fan is left with a blank kind that has no template,
   and that a mistake is reported with the right line. The whole output, headers included, is compared with
   a simple model's on generated lists that have repeated ids, readings and several kinds for one fan. The
