@@ -55,9 +55,6 @@ proof fn last_spoken_word_decides(tables: Tables, glyphs: [Glyph], pieces: [List
     word = words.last_word(name)
     prove words.words_in(glyphs) == words.words_in(name[..name.size - word.size]) + [word]
     last_spoken_word_decides(tables, name[..name.size - word.size], earlier)
-    prove tables.is_read_as(word, last)
-    prove pieces.flat_map(piece => piece) == earlier.flat_map(piece => piece) + last
-    filter_join(earlier.flat_map(piece => piece), last, part => part is not :silent)
   }
 }
 
