@@ -111,42 +111,62 @@ A right-to-left override (U+202E) in a nickname is printed as it was submitted, 
 its line show backwards. Nothing warns of it, and a `reading` doesn't remove it.
 
 ## What's proved
-The proofs start from the rows that the CSV reader returns, and from what Python says each character
-is. They end at the bytes that are written to standard output, and cover the runs that finish.
+These rules are proved for the runs that finish, with two gaps:
 
-- **Each fan appears once.** Every id in the rows gets exactly one line or one query, with that row's
-  nickname, and nobody else gets any. It's a line exactly when the name's final sound is known, and a
-  query names the word or number that's missing.
-- Merging refuses the rows only if one has no id, has a line break or a control character other than a
-  tab in its nickname, or gives its id a second nickname or reading. It keeps the order in which fans first
-  appear, and gives each the first kind that their rows name. A fan has their own reading exactly when one
-  of their rows gives one.
-- A fan without their own reading takes that of the book's row with their name and id, or else of the row
-  with their name and no id. The book changes nothing else about the fans. An unanswered row hides no
-  answer, and two rows clash only if they give one name and id different readings. Adding characters that
-  Python calls decorations around a name never changes its reading from the book, unless it has nothing else.
-- **Adding queries only adds to the end of the book's text.** No other file is saved, and the book is saved
-  only for `--add-queries`, once the script has been filled.
+- The proofs take Python's word for what's a letter, a digit or a decoration. They also start from the
+  fan list's rows, the tables, the templates and the book as those were read. So the names under Limits
+  can still be misread.
+- That each fan appears once is proved all the way from the rows to the printed text. The fans' order,
+  their kinds, their turns at the templates and how full a segment gets are each proved for the one step
+  that decides them. That those steps are joined up correctly is only tested.
+
+The fans:
+
+- **Each fan appears once.** Every id in the list gets exactly one line or one query, with its nickname
+  as submitted, and nobody else gets any. It's a line exactly when the name's final sound is known. A query
+  names the word or number that's missing, if there is one.
+- Fans keep the order of their first rows, and each has the first kind that their rows name. A fan has
+  their own reading exactly when one of their rows gives one.
+- Rows are merged into fans unless one has no id, gives its id a second nickname or reading, or has a line
+  break or a control character in its id or nickname. A nickname may have a tab.
 - Fans of a kind take its templates in turn, and a list is refused if any row names a kind that has none.
-- A line is the template with the nickname copied in byte for byte, followed by the particle's form for
-  the final sound.
-- **A final sound is never guessed.** It's that of the fan's reading, their own or the book's, or else of
-  the name's last Hangul syllable, the words table's entry for the whole last word, or the last of the
-  entries that its final number is read by. The silent words at a name's end are left off first. A number
-  is queried only if one of those entries is missing, or if punctuation joins it to other digits. NOTES.md
-  says which entries those are.
-- **A silent word takes no time,** and a line has a cue if one of its name's words is silent.
-- A reading ends as its own last syllable does. A line's cue ends in the sound that its particle was
-  chosen for, and a line has no cue only if the name itself ends in a syllable with that sound.
-- Adding characters that Python calls decorations to the end of a name never changes its final sound, or
-  whether that's known.
+
+The book:
+
+- A fan without their own reading takes that of the row with their name and id, or else of the row with
+  their name and no id. The book changes nothing else about the fans. Which names count as the same is
+  only tested.
+- An unanswered row hides no answer, and two rows clash only if they give one name and id different
+  readings.
+- Decorations around a name never change its reading from the book, unless it has nothing else.
+- The book is saved only for `--add-queries`, once the script has been filled, and no other file is saved.
+- **Adding queries only adds to the end of the book.** That's proved of the new text. That this text is
+  what's saved is only tested.
+
+Particles and cues:
+
+- A line is the template with the nickname copied in exactly, followed by the particle's form for the
+  final sound.
+- **A final sound is never guessed.** It comes from the fan's own reading or the book's, or else from the
+  name's last word that isn't silent. That word has to be Hangul, be in the words table, or end in a
+  number that the digits table can read.
+- A number is queried only if the digits table lacks an entry that it needs, or if punctuation joins it to
+  other digits. NOTES.md says which entries it needs.
+- Decorations at the end of a name never change its final sound, or whether that's known.
+- A cue's last syllable has the sound that the particle was chosen for. In a line with no cue, the name's
+  own last syllable has it.
+- **A silent word takes no time,** and a name that has one gets a cue. That the whole cue leaves it out is
+  only tested.
+
+Timing and output:
+
 - A line's syllables are those of its name, its particle and its template's words. A word counts as its
   reading does, or one for each letter if no table has it, and no Hangul is left out.
 - At the pace that the options give, a segment fits its limit unless it's a single line, and it only
   ends when the next line wouldn't fit. How long a performer really takes is an estimate.
-- The report has each line and query once and in order. A header gives its segment's time, rounded up,
+- The output has each line and query once and in order. A header gives its segment's time, rounded up,
   and says "over the limit" exactly when it is. Once the options are read, the exit code is 0 only if
-  the whole report was written.
+  the whole output was written.
 
 ## What's checked as it runs
 Each character that Python returns is compared with its code point, to see whether it's a Hangul
