@@ -1,5 +1,94 @@
 # Reviews
 
+## 2027-01-07, a second look
+Four bugs, of which the first three print a wrong particle with no warning. The earlier review's bug, below,
+is still open. The cases use the example's tables and the template `{name:아/야} 고마워`, unless they give another.
+
+### Bug 1: a framed name that begins with a lone letter loses its reading
+**Input.** The book has the row `'I love Day6,아이러브데이식스,`. The fans are `★I love Day6★` and `*I love Day6*`.
+
+**Right answer.** 야 and [아이러브데이식스] for both. NOTES.md says that decorations around a name don't change
+how it's read, and that a row ignores those at either end. It excepts a symbol that completes a face, but this
+I is the name's first word. The ticket on framed names says that "only real faces and amounts are excused".
+
+**What it did.** It ignored the book for the second fan, with no query:
+
+```text
+  ★I love Day6★야 고마워  [아이러브데이식스]
+  *I love Day6*아 고마워  [*i love day 육]
+```
+
+- `•`, `・`, `@`, `^^`, `+`, `=` and `>>` before the name do the same.
+- The words table is missed too. With `X-Men3,엑스맨쓰리`, the fan `*X-Men3*` gets 아 and [*x-men 삼].
+- With no number at its end, an answered name is queried again. The words table's `J-Hope,제이홉` answers
+  `★J-Hope★`, but not `*J-Hope*`, `@J-Hope` or `✧˖°J-Hope°˖✧`. The book's row for `K팝Star` misses `*K팝Star*`.
+- With an empty book, `--add-queries` adds three rows for `J-Hope`, `*J-Hope*` and `@J-Hope`.
+
+### Bug 2: a typed heart joins a name that begins with a digit, across another decoration
+**Input.** The fans `♡2NE1♡` and `<3♡2NE1♡<3`, and the template `{name:으로/로} 결정`.
+
+**Right answer.** 으로 and [투애니원] for both, since the words table lists 2NE1, and `<3` and ♡ are decorations.
+NOTES.md's exception is a heart whose 3 begins a number, as in `<32NE1`, but here a ♡ comes between.
+
+**What it did.** It gave the wrong particle, with no query, as it does for `<3~2NE1~<3`:
+
+```text
+  ♡2NE1♡으로 결정  [투애니원]
+  <3♡2NE1♡<3로 결정  [3♡2ne 일]
+```
+
+### Bug 3: a template may have a particle in one form after a typed heart
+**Input.** The template `{name}<3아 고마워`, and the fan `소라`.
+
+**Right answer.** A mistake and exit code 1, as for `{name}♡아`, `{name}🩷아` and `{name}^^아`. NOTES.md refuses a
+particle in one form "with no space or word between", and lists `<3` as a decoration. The open question on
+`{name}ෆ아` doesn't cover this, since ෆ is a word.
+
+**What it did.** It printed `소라<3아 고마워`, and exited with 0. Likewise `{name}</3이 왔다` gives `소라</3이 왔다`.
+
+### Bug 4: the words table refuses the face ^0^
+**Input.** The words table's row `^0^,-`, and the fan `소라^0^`.
+
+**Right answer.** `소라^0^야 고마워  [소라]`. NOTES.md names ^0^ among the faces that are words, and that the words
+table can list. The rows `T_T,-` and `:D,-` work.
+
+**What it did.** It exited with 1, saying that "^0^" "must be one foreign word, with no Hangul, spaces or
+decorations around it". It refuses `^0^,웃음`, `^o^,-` and `>ㅅ<,-` too. The row `^0,-` works, and the query does
+spell it that way, so it may be NOTES.md that should change.
+
+### For the owner to decide
+No rule forbids these, but most can give a wrong line with no warning.
+
+- **A spreadsheet can cut a row of the book off from its fan.** If it saves the id 007 as 7, or a long id as
+  1.23457E+18, the row matches nobody, and that fan's `Day6` goes back to [day 육]. An apostrophe in the file
+  doesn't protect an id as it does a nickname, since `'8` doesn't match the fan 8.
+- **A misspelled optional column is ignored.** Under the header `readings`, or `reading` with a zero-width
+  space after it, the fan's 데이식스 is dropped, and `Day6` ends in 육.
+- **A space hides a face or an amount.** `소라( ˘ 3˘)` ends in 삼, `소라^ 0 ^` in 공, `소라100 $` in 백, and
+  `소라10 000` in 공공공.
+- **A decoration that Unicode calls a letter is a word.** With o in the words table, `민준º` gets 야 and
+  [민준 오]. The frame in `˗ˏˋ민준ˎˊ˗` is queried.
+- **A silent word of one letter is asked for again after `^^` or `;;`.** With ㅎ and ㅠ silent, `소라^^ㅎ` and
+  `소라;;ㅠ` are queried, though `소라♡ㅎ` isn't.
+- **A book that's shared by a hard link splits in two** when a row is added. The other name keeps the old text.
+- **One fan's two readings clash if they differ only by a space,** as 다크 엔젤 and 다크엔젤 do, which stops the run.
+  NOTES.md counts them as the same in the book and the tables.
+
+### What else was tried, with nothing wrong
+- 200 random lists against a model written for this review, with repeated ids, three kinds, all 14 particles
+  and random paces and limits. The output matched byte for byte, so order, turns and segments join up.
+- 144,695 names, one for each assigned character that a nickname may have, private ones aside, with that
+  character at both ends and inside. Each appeared once, as typed.
+- Nicknames that look like a cue, a template's slot or the heading of the queries.
+- 25 real kills during `--add-queries`, each of which left the old book or the whole new one. A book replaced
+  at 25 moments never lost the replacement's edit. The last two lacked the run's row, as README.md warns.
+- Books in CP949 or UTF-16, or with semicolons, which are refused. Books with unnamed columns or line breaks
+  in cells, which stay readable. A folder, a pipe or one of the other files given as the book.
+- An empty environment, other locales, a misleading PYTHONPATH or PYTHONHOME, a Korean path, and the program
+  started through a link.
+- A book of 200,000 rows (16 s with `--add-queries`), 200,000 words (6 s), 200,000 rows for one id, and 100,000
+  lines in one segment. 40,000 fans with a template of 200 characters took 3 s, though it needed 919 MB.
+
 ## 2027-01-07, after silent words
 One bug, on rare names. The cases below use the example's tables and the template `{name:아/야} 고마워`.
 
