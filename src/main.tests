@@ -687,6 +687,67 @@ test "a name of silent words alone is queried, until the book answers it" with s
   })
 }
 
+const stage_words = """
+  written,reading
+  Luna,루나
+  J-Hope,제이홉
+  X-Men3,엑스맨쓰리
+  2NE1,투애니원
+  U,유
+  ෆ,-
+  :D,-
+  ^o,-
+
+  """
+
+fn with_stage_words(fans: Str, names: Str, scene: fn()) {
+  with_book("", "nickname,reading,id\n{names}", () => {
+    write_file("fans.csv", "id,nickname\n{fans}")
+    write_file("templates.csv", calling)
+    write_file("words.csv", stage_words)
+    scene()
+  })
+}
+
+test "a frame before a lone letter is skipped, and a face is kept" with scenarios {
+  fans = """
+    f1,*I love Day6*
+    f2,@J-Hope
+    f3,✧˖°J-Hope°˖✧
+    f4,*X-Men3*
+    f5,*K팝Star*
+    f6,:D 소라
+    f7,^o^소라
+    f8,*U*
+    f9,민지^0^
+    """
+  expected = """
+    Segment 1 of 1 (18.2 s)
+      *I love Day6*야 고마워  [아이러브데이식스]
+      @J-Hope아 고마워  [제이홉]
+      ✧˖°J-Hope°˖✧아 고마워  [제이홉]
+      *X-Men3*야 고마워  [엑스맨쓰리]
+      *K팝Star*야 고마워  [케이팝스타]
+      :D 소라야 고마워  [소라]
+      ^o^소라야 고마워  [소라]
+
+    Names needing a pronunciation: 2
+      f8: *U*  [no reading for *u]
+      f9: 민지^0^  [no reading for ^0]
+
+    """
+  with_stage_words(fans, "'I love Day6,아이러브데이식스,\n'K팝Star,케이팝스타,\n", () => {
+    expect run_command(reading_book) == CommandResult { stdout: expected }
+  })
+}
+
+test "a name gets one added row, whatever its frame" with scenarios {
+  with_book("f1,J-Hope,,\nf2,*J-Hope*,,\nf3,@J-Hope,,\n", none, () => {
+    expect run_command(adding_queries).exit_code == 0
+    expect read_file("names.csv") == "\u{feff}nickname,reading,id\n'J-Hope,,\n"
+  })
+}
+
 // The model builds each nickname and line from pieces whose sound and length are written out here
 // by hand. It calls none of the program's code.
 type Sound = vowel | rieul | consonant
