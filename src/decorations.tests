@@ -2,7 +2,7 @@
 // fan submits, and call the real Python. Stet's own Unicode tables say what a decoration is.
 import random
 import unicode
-import ./glyphs { Glyphs }
+import ./glyphs { Glyph, Glyphs }
 import ./samples { chars_with }
 import ./sounds { Tables }
 import ./words
@@ -222,6 +222,63 @@ test "no decoration on both sides changes how a name is read" {
   for at, opening in decorations {
     closings = decorations[at..].first_items(2)
     expect misread_frames(tables, "", name, opening, closings) == []
+  }
+}
+
+// This is what the book compares, and all that the tables are given to read.
+fn name_within(text: Str) -> List<Glyph> { copy words.without_outer_decorations(Glyphs.of(text)) }
+
+fn openings() -> List<Text> {
+  faces = eyes.words().list().flat_map(eye => ["", "-", "_", "'"].map(nose => eye + nose))
+  ["", "✧˖", "^", " ", "<3", "1️⃣"].flat_map(outer => (sides + faces).map(inner => outer + inner))
+}
+
+test "what opens a name is a frame if a Latin letter and more follow, unless it's plainly a face" {
+  letter = each("I", "ｏ")
+  for rest in [
+    " love Day6",
+    "-Hope",
+    "팝Star",
+    "'m 별",
+    ".O.I",
+    "♡별",
+    "^별",
+    "*별",
+    "_{letter}",
+    " 7",
+  ] {
+    name = letter + rest
+    for opening in openings() {
+      last = plain_text(opening).char_list().last() else panic("no opening is empty")
+      if last is ':' | ';' or (last != ' ' and rest.starts_with("{last}")) { continue }
+      expect (opening, name_within("{opening}{name}★")) == (opening, name_within(name))
+    }
+  }
+}
+
+test "eyes that are no frame stay in their face" {
+  for eye in eyes.words() {
+    for left in ["", "-", "_", "'"].map(nose => eye + nose) {
+      last = left.char_list().last() else panic("no eye is empty")
+      for (start, mouth, rest) in [
+        ("", "d", ""),
+        ("♡", "d", "♡ <3 1️⃣"),
+        ("", "d", "{last}소라"),
+        ("소라", "d", " 소라"),
+        ("Luna ", "d", " 소라"),
+        ("", "3", " 소라"),
+        ("", "ω", " 소라"),
+        ("", "ㅅ", " 소라"),
+      ] {
+        name = start + left + mouth + rest
+        found = words.split(Glyphs.of(name)).map(word => words.text_of(word))
+        expect (name, found.has(left + mouth)) == (name, true)
+      }
+    }
+
+    for face in [":d", ";p"] {
+      expect words.text_of(name_within("{eye}{face} 별")) == "{face} 별"
+    }
   }
 }
 

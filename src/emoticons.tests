@@ -50,6 +50,13 @@ test "a name that ends in a face is queried, and the table can answer that" {
   }
 }
 
+test "the table can answer a word that begins like a face, since only a name has a frame" {
+  word = each("@j-hope", "*-x.y", ">o<v")
+  name = Glyphs.of("민지{word}")
+  expect with_alphabet().final_sound(name) == :unlisted(word)
+  expect listing([word]).final_sound(name) == :known(:rieul)
+}
+
 test "a typed heart is a decoration" {
   (listed, name) = (with_alphabet(), each(names + ["Luna", "Zxq", "20"]))
   for heart in ["<3", "</3", "<333", "<3<3", "＜３", "♡<3", "<3$"] {
