@@ -14,8 +14,9 @@ Each says what the program does for now.
 1. Every fan appears exactly once, in the script or in the query list, however many kinds their rows name.
 2. A fan's nickname is spelled just as they submitted it.
 3. The particle after a name fits the name's final sound.
-4. Decorations at the end of a name, visible or not, never change its particle. In the book, a name of
-   decorations alone is all of its characters, so ♡♡ and ♡♡♡ are two names.
+4. Decorations around a name's words, visible or not, never change its reading or its particle, unless they
+   complete a face, an amount or a number. In the book, a name of decorations alone is all of its
+   characters, so ♡♡ and ♡♡♡ are two names.
 5. A name whose final sound is unknown is queried, and never given a guessed one.
 6. A segment never runs over its time, unless it's a single line that's too long for any segment.
 7. Adding queries never loses or changes anything in the book, and always leaves it readable. Two runs at
@@ -30,7 +31,8 @@ Each says what the program does for now.
   sign, such as 100$, $100 or 100°.
 - Any other symbol is skipped, even if it may stand for a sound. So A+ ends as A does, Luna$ as Luna, and
   민준 followed by the flag letters 🇱 🇺 🇳 🇦 as 민준.
-- Decorations around a name, as in `~Luna~` or `$Moon$`, don't change how it's read.
+- Only the start of a name has a frame. So `민지@J-Hope` and `ෆ @J-Hope` end in the word `@j-hope`, which the
+  words table may list.
 - A typed heart directly before a letter is a decoration, so `<3Luna` is read as `♡Luna` is. Before a
   digit its 3 begins a number, so `<32NE1` is read as 32NE1.
 - A symbol that completes a face or an amount is part of it, and no decoration. So 민지-3 and 민지7 are

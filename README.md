@@ -107,6 +107,13 @@ a misread name.**
 | 김민* | The mask is skipped too, so this ends as 김민 does, whatever syllable it hides |
 | x3 | A face that isn't recognized is read as any other word or number, so this ends in 삼 |
 
+A frame can look like a face. The symbols that open a name are a frame if a Latin letter comes next, and
+more than decorations follows that letter, as in `*I love Day6*` and `@J-Hope`. The exceptions are `:` or `;`
+directly before the letter, and the same symbol directly on both its sides. So `:D 소라`, `^o^소라`, `*U*` and
+`소라:D` keep their faces. **That rule can be wrong either way.** The faces of `=D 소라` and `:-D 소라` are read
+as the letter D, and the frames of `*I*love*Day6*`, `*3 Day6*` and `*Я Day6*` are taken for faces, so those
+names need their own rows in the book.
+
 A right-to-left override (U+202E) in a nickname is printed as it was submitted, and can make the rest of
 its line show backwards. Nothing warns of it, and a `reading` doesn't remove it.
 

@@ -251,6 +251,7 @@ test "what opens a name is a frame if a Latin letter and more follow, unless it'
     for opening in openings() {
       last = plain_text(opening).char_list().last() else panic("no opening is empty")
       if last is ':' | ';' or (last != ' ' and rest.starts_with("{last}")) { continue }
+      if opening is "<3>-" | "<3>_" | "<3>'" { continue }  // <3> is a face before any name.
       expect (opening, name_within("{opening}{name}★")) == (opening, name_within(name))
     }
   }

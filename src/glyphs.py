@@ -39,11 +39,15 @@ WORD_PART = r"[^\W_가-힣]"
 HEART = "</?3+"
 HEART_BEFORE_LETTER = re.compile(f"{HEART}(?![0-9])(?={WORD_PART})")
 MOUTH = "[03a-zα-ωа-яㄱ-ㅣ]"
+EYES = "(?:[:;=^>*+@°•・˘´≧]|-_-)[-_']?"  # with or without a nose
 FACES = [
     f"<3>|-{MOUTH}-|~{MOUTH}~",  # These need both sides, or -3 would be a face.
-    f"(?:[:;=^>*+@°•・˘´≧]|-_-)[-_']?{MOUTH}",  # :D, ^0^ and >_o
+    f"{EYES}{MOUTH}",  # :D, ^0^ and >_o
     f"(?<!{WORD_PART})(?:(?P<eye>{MOUTH})_+(?P=eye)|[0o](?:_|(?![03]){MOUTH})[0o])",  # T_T and 0ㅅ0
 ]
+
+# Eyes that could be a frame, as in *I love Day6*. Those of :D and ^o^ couldn't.
+FRAME = re.compile(f"{EYES}(?<=(?P<side>[^:;]))(?=[a-z](?!(?P=side)))")
 
 # These signs are spoken next to a number, and are decorations anywhere else.
 CURRENCIES = "".join(char for char in map(chr, range(0x20000)) if unicodedata.category(char) == "Sc")
@@ -112,20 +116,49 @@ def set_kind(glyphs, found, kind):
     glyphs[found.start() : found.end()] = [Glyph(kind, char) for char in found[0]]
 
 
-def of(text):
+def lone_glyphs(text):
+    """These take no account of hearts, faces or amounts."""
     glyphs = []
     for char in plain_text(LETTERED_EMOJI.sub("#", text)):
         if glyph := glyph_of(char, glyphs[-1] if glyphs else None):
             glyphs.append(glyph)
+    return glyphs
+
+
+def searched_text(glyphs):
+    return "".join(glyph.text for glyph in glyphs)
+
+
+def with_compounds(lone):
+    glyphs = list(lone)
 
     # These hearts are hidden from the next search, where the 3 of <3T_T would keep T_T from being a face.
     def hide_heart(found):
         set_kind(glyphs, found, Kind.ornament)
         return "♡" * len(found[0])
 
-    plain = HEART_BEFORE_LETTER.sub(hide_heart, "".join(glyph.text for glyph in glyphs))
+    plain = HEART_BEFORE_LETTER.sub(hide_heart, searched_text(glyphs))
 
     # A heart is skipped. A face or an amount is one word, so that no part of it is read alone.
     for found in COMPOUND.finditer(plain):
         set_kind(glyphs, found, Kind.ornament if found["heart"] else Kind.letter)
+    return glyphs
+
+
+def are_decorations(glyphs):
+    return all(glyph.kind in (Kind.gap, Kind.ornament) for glyph in glyphs)
+
+
+def of_fragment(text):
+    return with_compounds(lone_glyphs(text))
+
+
+def of(text):
+    lone = lone_glyphs(text)
+    glyphs = with_compounds(lone)
+    if frame := FRAME.search(searched_text(glyphs)):
+        start, letter = frame.span()
+        if are_decorations(glyphs[:start]) and not are_decorations(glyphs[letter + 1 :]):
+            # The rest is searched again, since the letter may begin a face of its own, as in *T_T*.
+            glyphs[start:] = lone[start:letter] + with_compounds(lone[letter:])
     return glyphs

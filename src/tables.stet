@@ -40,7 +40,7 @@ fn parse<T: Equal + Copy + Owned>(
 ) -> Map<Text, T> {
   var entries = Map<Text, T>()
   for (line, row) in sheets.rows<Row>(text) {
-    key = Glyphs.of(unicode.trim(row.written))
+    key = Glyphs.of_fragment(unicode.trim(row.written))
     if not kind.accepts(key) {
       fail Mistake { line, message: "\"{row.written}\" {kind.rule}" }
     }

@@ -34,7 +34,7 @@ const short_particles = "고 며 면 란 든 든지 든가 시여 다 지 죠 �
 fn slot_for_fixed_particle(after: Str) -> Text? {
   // The glyphs' text is composed, and lacks the invisible characters that could hide a particle.
   // Brackets are dropped for the sake of (으)로.
-  visible = words.text_of(Glyphs.of(after)).replace("(", "").replace(")", "")
+  visible = words.text_of(Glyphs.of_fragment(after)).replace("(", "").replace(")", "")
   (_closing_quotes, rest) = unicode.split_prefix_where(visible, unicode.is_punctuation_or_symbol)
   (word, _) = unicode.split_prefix_where(rest, unicode.is_letter)
   short = word.trim_prefix("이")
@@ -57,7 +57,7 @@ fn slot_for_fixed_particle(after: Str) -> Text? {
 pub fn Template.parse(text: Str, line: Int) -> Template {
   // The words that are timed are those on both sides of the name.
   claim if succeeds {
-    any Glyphs.of(asked) returned glyphs {
+    any Glyphs.of_fragment(asked) returned glyphs {
       asked == "{result.before} {result.after}" and result.glyphs == glyphs
     }
   }
@@ -81,7 +81,7 @@ pub fn Template.parse(text: Str, line: Int) -> Template {
     fail Mistake { line, message: "a particle after the name needs both forms, as in {example}" }
   }
 
-  Template { before, particle, after, glyphs: Glyphs.of("{before} {after}") }
+  Template { before, particle, after, glyphs: Glyphs.of_fragment("{before} {after}") }
 }
 
 data Row { kind: Text = "", template: Text }
