@@ -748,6 +748,23 @@ test "a name gets one added row, whatever its frame" with scenarios {
   })
 }
 
+test "a typed heart doesn't join a number across another decoration" with scenarios {
+  expected = """
+    Segment 1 of 1 (7.4 s)
+      <3♡2NE1♡<3으로 결정  [투애니원]
+      <3~2NE1~<3으로 결정  [투애니원]
+      민지<3♡7로 결정  [민지 칠]
+
+    Names needing a pronunciation: 1
+      f4: 민지<3.7  [no reading for 3.7]
+
+    """
+  with_stage_words("f1,<3♡2NE1♡<3\nf2,<3~2NE1~<3\nf3,민지<3♡7\nf4,민지<3.7\n", "", () => {
+    write_file("templates.csv", "template\n\{name:으로/로} 결정\n")
+    expect run_command(files) == CommandResult { stdout: expected }
+  })
+}
+
 // The model builds each nickname and line from pieces whose sound and length are written out here
 // by hand. It calls none of the program's code.
 type Sound = vowel | rieul | consonant
