@@ -283,6 +283,20 @@ test "eyes that are no frame stay in their face" {
   }
 }
 
+test "a typed heart is as any other before a number, unless it's beside it or across one . or ," {
+  (tables, heart) = (samples.tables(), each("<3", "</3", "＜３３"))
+  runs = sides.flat_map(side => [side, ".{side}", "{side},"]) + ["", "．", "1️⃣", "<3♡", "🩷"]
+  for start in ["", "민지"] {
+    for number in ["2NE1", "7", "0", "300", "3.10", "7살"] {
+      for between in runs {
+        (typed, drawn) = ("{start}{heart}{between}{number}", "{start}♡{between}{number}")
+        is_joined = between is "" | "." | "," | "．"
+        expect (typed, reads_alike(tables, drawn, typed)) == (typed, not is_joined)
+      }
+    }
+  }
+}
+
 const emoji_letters: List<Text> = ["ℹ", "Ⓜ", "㊗", "㊙", "🅰", "🅱", "🅾", "🅿"]
 
 test "a mark that makes the last character an emoji makes it a decoration" {
