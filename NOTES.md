@@ -33,8 +33,8 @@ Each says what the program does for now.
   민준 followed by the flag letters 🇱 🇺 🇳 🇦 as 민준.
 - Only the start of a name has a frame. So `민지@J-Hope` and `ෆ @J-Hope` end in the word `@j-hope`, which the
   words table may list.
-- A typed heart directly before a letter is a decoration, so `<3Luna` is read as `♡Luna` is. Before a
-  digit its 3 begins a number, so `<32NE1` is read as 32NE1.
+- A typed heart directly before a letter is a decoration, so `<3Luna` is read as `♡Luna` is. Its 3 joins a
+  number only directly, or across one `.` or `,`. So `<32NE1` is read as 32NE1, but `<3♡2NE1` as 2NE1.
 - A symbol that completes a face or an amount is part of it, and no decoration. So 민지-3 and 민지7 are
   read, but 민지-3- and 민지7$ are queried.
 - ㅋㅋ, ㅠㅠ and faces made of letters or digits, such as T_T, :D, ^0^ or ෆ, are words. A name that ends in

@@ -127,7 +127,7 @@ test "a number or an initial that's no face is still read" {
     ("^o^Luna 2", :known(:vowel)),
     (":3.10", :unlisted("3.10")),
     ("<3.10", :unlisted("3.10")),
-    ("<3:0", :unlisted("3:0")),
+    ("<3:0", :unlisted(":0")),
     ("-3-2", :unlisted("3-2")),
     ("0.0.2", :unlisted("0.0.2")),
   )

@@ -55,7 +55,9 @@ AMOUNTS = [f"[0-9][{CURRENCIES}°]", f"[{CURRENCIES}°][0-9]+(?:[.,][0-9]+)*"]
 
 # This leaves alone a word that goes on, as in :Luna, and a number, as in :3.10.
 ENDS_HERE = rf"(?!{WORD_PART}|(?:(?!{HEART})[^\w\s])*[0-9])"
-COMPOUND = re.compile(f"(?:{'|'.join(FACES + AMOUNTS)}|(?P<heart>{HEART})){ENDS_HERE}")
+
+# A heart's 3 joins a number only directly, as in <32, or as in <3.7 and <3,000.
+COMPOUND = re.compile(f"(?:{'|'.join(FACES + AMOUNTS)}){ENDS_HERE}|(?P<heart>{HEART})(?![.,]?[0-9])")
 
 
 def syllable_ending(syllable):
