@@ -765,6 +765,35 @@ test "a typed heart doesn't join a number across another decoration" with scenar
   })
 }
 
+test "silent words at a name's ends don't hide the book's answer" with scenarios {
+  fans = "f1,Day6 ෆ\nf2,ෆ DAY6 ෆ♡\nf3,Day6 ෆ\nf4,Zxq ෆ\nf5,Qzx ෆ\nf6,ෆ\nf7,Day6ෆ\n"
+  names = """
+    Day6,데이식스,
+    Day6,데이육,f3
+    Zxq,직스,
+    Zxq ෆ,직스짱,
+    Qzx ෆ,,
+    Qzx,큐즈,
+    ,익명,
+    """
+  expected = """
+    Segment 1 of 1 (12.2 s)
+      Day6 ෆ야 고마워  [데이식스]
+      ෆ DAY6 ෆ♡야 고마워  [데이식스]
+      Day6 ෆ아 고마워  [데이육]
+      Zxq ෆ아 고마워  [직스짱]
+      Qzx ෆ야 고마워  [큐즈]
+
+    Names needing a pronunciation: 2
+      f6: ෆ  [only decorations]
+      f7: Day6ෆ  [no reading for day6ෆ]
+
+    """
+  with_stage_words(fans, names, () => {
+    expect run_command(reading_book) == CommandResult { stdout: expected }
+  })
+}
+
 // The model builds each nickname and line from pieces whose sound and length are written out here
 // by hand. It calls none of the program's code.
 type Sound = vowel | rieul | consonant
