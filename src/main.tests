@@ -794,6 +794,33 @@ test "silent words at a name's ends don't hide the book's answer" with scenarios
   })
 }
 
+test "the book reads any name with silent words at its ends as it does without them"
+    with scenarios {
+  names: List<Text> = [
+    "Day6", "Zxq", "소라", "7살", "Zxq ෆ Luna", "*I love Day6*", "<3♡2NE1", "*U*", "U", "$100",
+    "100",
+  ]
+  readings = "가나다라마바사아자차카".char_list()
+  var fans = "", rows = "", expected = List<Text>()
+  for at, name in names {
+    rows.add("{name},{readings[at]},\n")
+    for before in ["", "ෆ ", "♡ෆ♡_", ":D ෆ ", "^o^ "] {
+      for after in ["", " ෆ", "_ෆ<3", " :D ★ෆ★"] {
+        fans.add("{expected.size},{before}{name}{after}\n")
+        expected.push("  {before}{name}{after}야 고마워  [{readings[at]}]")
+      }
+    }
+  }
+
+  with_stage_words(fans, rows, () => {
+    expect run_command(reading_book).stdout
+        .lines()
+        .filter(line => line.starts_with("  "))
+        .join("\n")
+      == expected.join("\n")
+  })
+}
+
 // The model builds each nickname and line from pieces whose sound and length are written out here
 // by hand. It calls none of the program's code.
 type Sound = vowel | rieul | consonant
@@ -953,7 +980,11 @@ fn reading_of(people: [Person], id: Int, rows: [BookRow]) -> OwnReading? {
     return person.reading
   }
 
-  book_reading(rows, person.nickname, id) else book_reading(rows, person.nickname, none)
+  whole = book_reading(rows, person.nickname, id) else book_reading(rows, person.nickname, none)
+  if whole is not none or person.nickname.end is :nothing { return whole }
+
+  bare = Nickname { ..person.nickname, silent_before: [], silent_after: [] }
+  book_reading(rows, bare, id) else book_reading(rows, bare, none)
 }
 
 data ModelLine { printed: Text, syllables: Int }
@@ -1120,10 +1151,12 @@ test "matches the model with a book" (people: List<Person>, drafts: List<(BookRo
   for (draft, like) in drafts {
     var row = copy draft
     if like is some(pick) and not people.is_empty() {
+      picked = people[pick % people.size].nickname
       row.nickname = Nickname {
-        ..people[pick % people.size].nickname,
-        opening: draft.nickname.opening,
-        closing: draft.nickname.closing,
+        ..draft.nickname,
+        silent_before: if pick % 5 < 2 { [] } else { picked.silent_before },
+        end: picked.end,
+        silent_after: if pick % 7 < 3 { [] } else { picked.silent_after },
       }
 
       row.id = row.id.map(id => u8(id % people.size))
