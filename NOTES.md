@@ -3,10 +3,8 @@
 ## Open questions
 Each says what the program does for now.
 
-- **What should happen to a name that has only silent words, such as `ෆ` or `ㅋㅋ♡`?** It has no sound to
-  choose a particle by, so it's queried as "only decorations", and a fan's reading or the book answers it.
-- **Should a book's row answer its name with a silent word added?** A row still matches the whole name, so
-  one for `Zxq` doesn't answer `Zxq ෆ`, and one for `Day6` doesn't correct `Day6 ෆ`.
+- **Is `=D ෆ` the face `=D`, or a framed D?** A silent word is more than a decoration, so the `=` is a frame.
+  A frame never changes a reading, so the book's row for `D` answers it, and the row for `=D` doesn't.
 - **Should a particle that's typed after a silent word, as in the template `{name}ෆ아`, be a mistake?** It's
   printed as it was typed, as it is after any other word.
 
@@ -86,6 +84,10 @@ Each says what the program does for now.
   Those inside it count, so Dark_Star, Dark Star and DarkStar are three names.
 - A fan's own reading comes first, then the book's row with their id, then its row with none, and then the
   tables. A row with a blank reading answers nothing and hides nothing, but isn't added again.
+- Silent words are dropped from both ends of a fan's name or from neither, and never from a row's. So a row
+  for `Zxq ෆ` answers neither `Zxq` nor `ෆ Zxq ෆ`. A row for `7살` answers `ෆ7살`.
+- A name that stays queried is added whole, even if the book has an unanswered row for it without its
+  silent words.
 - A row of the book with a reading and no nickname answers the fans whose nickname is empty, or just the one
   with its id.
 - Two readings in the book for one name and id are a mistake, which is reported with both lines. As in the

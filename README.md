@@ -75,6 +75,9 @@ also matches ★XXSHADOWXX♡, but one for ♡♡♡ matches only those very cha
 only that fan, while they have that name. A fan's own `reading` comes first, then a row with their id, then
 a row with none, and then the tables.
 
+If no row answers the whole name, the book answers it as it would without the silent words at either end. So
+a row for Day6 answers `Day6 ෆ` too. A name of silent words alone is matched only whole.
+
 **Give a row an `id` if a symbol at either end of its name is spoken.** Such a symbol is taken for a
 decoration, so a row for C# also matches C.
 
@@ -141,8 +144,9 @@ The fans:
 The book:
 
 - A fan without their own reading takes that of the row with their name and id, or else of the row with
-  their name and no id. The book changes nothing else about the fans. Which names count as the same is
-  only tested.
+  their name and no id. Failing both, the same goes for their name without the silent words at its ends.
+  The book changes nothing else about the fans. Finding those silent words, and which names count as the
+  same, is only tested.
 - An unanswered row hides no answer, and two rows clash only if they give one name and id different
   readings.
 - Decorations around a name never change its reading from the book, unless it has nothing else.

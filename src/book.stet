@@ -6,7 +6,7 @@ import ./glyphs { Glyph, Glyphs }
 import ./roster
 import ./script { Query }
 import ./sheets { Mistake }
-import ./sounds { Reading }
+import ./sounds { Reading, Tables }
 import ./tables
 import ./words
 
@@ -91,16 +91,43 @@ pub fn parse(text: Str) -> Book {
   Book.of(sheets.rows<Row>(text, optional: ["id"]).map(((line, row)) => Entry.of(row, line)))
 }
 
-// A fan's own reading comes first, then the row with their id, and then the row with none.
-spec fn Book.reading_for(self, fan: Fan) -> Reading? {
-  if fan.reading is some(own) { return own }
-  name = Name.of(fan.nickname, fan.glyphs)
-  if @entries.get(Owner { name, id: fan.id })?.reading is some(personal) { return personal }
+// Returns the name without the silent words at its ends, unless it has none or has nothing else.
+fn shortened(glyphs: [Glyph], pronunciations: Tables) -> Text? {
+  whole = words.without_outer_decorations(glyphs)
+  spoken = pronunciations.spoken_span(whole)
+  if 0 < spoken.size < whole.size { words.text_of(spoken) } else { none }
+}
+
+// The row with a fan's id comes first, and then the row with none.
+spec fn Book.row_reading(self, name: Name, id: Text) -> Reading? {
+  if @entries.get(Owner { name, id })?.reading is some(personal) { return personal }
   @entries.get(Owner { name, id: "" })?.reading
 }
 
+// A fan's own reading comes before any row.
+spec fn Book.whole_reading(self, fan: Fan) -> Reading? {
+  fan.reading else @row_reading(Name.of(fan.nickname, fan.glyphs), fan.id)
+}
+
+// Only if nothing answers the whole name is the book asked for the shortened one.
+spec fn Book.is_due(self, reading: Reading?, fan: Fan, pronunciations: Tables) -> Bool {
+  if @whole_reading(fan) is none and shortened(fan.glyphs, pronunciations) is some(short) {
+    any Glyphs.of(asked) returned glyphs {
+      asked == short and reading == @row_reading(Name.of(short, glyphs), fan.id)
+    }
+  } else {
+    reading == @whole_reading(fan)
+  }
+}
+
 // **Decorations around a name never change its reading,** unless it has nothing else.
-pub proof fn decorations_change_nothing(book: Book, fan: Fan, decorated: Fan, start: Size) {
+pub proof fn decorations_change_nothing(
+  book: Book,
+  pronunciations: Tables,
+  fan: Fan,
+  decorated: Fan,
+  start: Size,
+) {
   require decorated.id == fan.id and decorated.reading == fan.reading
   require any glyph in fan.glyphs { glyph.kind is not :gap | :ornament }
   require start + fan.glyphs.size <= decorated.glyphs.size
@@ -114,8 +141,10 @@ pub proof fn decorations_change_nothing(book: Book, fan: Fan, decorated: Fan, st
 
   claim if Name.of(fan.nickname, fan.glyphs) returns _
       and Name.of(decorated.nickname, decorated.glyphs) returns _ {
-    book.reading_for(decorated) == book.reading_for(fan)
+    book.whole_reading(decorated) == book.whole_reading(fan)
   }
+
+  claim shortened(decorated.glyphs, pronunciations) == shortened(fan.glyphs, pronunciations)
 
   prove every at, glyph in fan.glyphs { decorated.glyphs[start + at] == glyph }
   prove words.without_trailing_decorations(decorated.glyphs).size
@@ -127,26 +156,42 @@ pub proof fn decorations_change_nothing(book: Book, fan: Fan, decorated: Fan, st
 }
 
 // Each fan has the reading that's due to them, and nothing else about the list has changed.
-pub spec fn Book.has_answered(self, listed: [Fan], answered: [Fan]) -> Bool {
-  answered.size == listed.size
-    and every at, fan in listed { answered[at] == Fan { ..fan, reading: @reading_for(fan) } }
+pub spec fn Book.has_answered(
+  self,
+  listed: [Fan],
+  answered: [Fan],
+  pronunciations: Tables,
+) -> Bool {
+  answered.size == listed.size and every at, fan in listed {
+    answered[at] == Fan { ..fan, reading: answered[at].reading }
+      and @is_due(answered[at].reading, fan, pronunciations)
+  }
 }
 
-pub fn Book.answer(self, edit listed: [Fan]) {
-  claim @has_answered(old listed, listed)
+pub fn Book.answer(self, edit listed: [Fan], pronunciations: Tables) {
+  claim @has_answered(old listed, listed, pronunciations)
   claim every rows: List<(Int, roster.Row)> {
     if fans.are_fans_of(old listed, rows) { fans.are_fans_of(listed, rows) }
   }
 
-  if @entries.is_empty() { return }
-  for edit fan in listed {
-    if fan.reading is not none { continue }
-    name = Name.of(fan.nickname, fan.glyphs)
-    fan.reading = @reading(name, fan.id) else @reading(name, "")
-  }
+  for edit fan in listed { fan.reading = @reading_for(fan, pronunciations) }
 }
 
-fn Book.reading(self, name: Name, id: Str) -> Reading? { @entries.get(Owner { name, id })?.reading }
+fn Book.reading_for(self, fan: Fan, pronunciations: Tables) -> Reading? {
+  claim @is_due(result, fan, pronunciations)
+
+  if fan.reading is some(own) { return own }
+  if @reading(Name.of(fan.nickname, fan.glyphs), fan.id) is some(whole) { return whole }
+
+  // It's read afresh, since what was a face after a silent word may now be a frame, as in ෆ
+  // @J-Hope.
+  short = try shortened(fan.glyphs, pronunciations)
+  @reading(Name.of(short, Glyphs.of(short)), fan.id)
+}
+
+fn Book.reading(self, name: Name, id: Str) -> Reading? {
+  @entries.get(Owner { name, id })?.reading else @entries.get(Owner { name, id: "" })?.reading
+}
 
 fn Book.needs_row(self, fan: Fan) -> Bool {
   name = Name.of(fan.nickname, fan.glyphs)

@@ -8,8 +8,14 @@ fn fans_of(rows: Str) -> List<Fan> {
 
 fn parse_rows(rows: Str) -> Book { parse("nickname,reading,id\n{rows}") }
 
+fn with_silent_word() -> Tables {
+  var pronunciations = samples.tables()
+  pronunciations.words["ෆ"] = :silent
+  pronunciations
+}
+
 fn readings(book: Book, take listed: List<Fan>) -> List<Text?> {
-  book.answer(edit listed)
+  book.answer(edit listed, with_silent_word())
   listed.map(fan => fan.reading?.text)
 }
 
@@ -32,13 +38,21 @@ test "a row matches only a whole name" {
     ("Dark Star", "Star"),
     ("Dark Star", "Dark"),
     ("7살", "민지 7살"),
-    ("민준ෆ", "민준"),
+    ("민준ㅠㅠ", "민준"),
+    ("민준ㅋㅋ", "민준"),
+    ("민ෆ준", "민준"),
+    ("Zxqෆ", "Zxq"),
+    ("ෆ", ""),
+    ("ෆ ♡", "♡"),
+    ("ෆ ෆ", "ෆ"),
     ("민지-3-", "민지-3"),
     ("$100", "100"),
   )
   expect matches(one, one) and not matches(one, other) and not matches(other, one)
 }
 
+expect matches("민준", "ෆ민준ෆ") and not matches("민준ෆ", each("민준", "ෆ민준ෆ"))
+expect matches("7살", each("ෆ7살", "ෆ ෆ♡7살")) and not matches("살", "ෆ7살")
 expect matches("C#", "C")
 expect matches("Dark Star", "Dark{each("\t", "\u{3164}", "\u{2800}")}Star")
 expect matches("별", "\u{1107}\u{1167}\u{11af}")
@@ -97,8 +111,8 @@ test "only the id column is optional" {
 }
 
 fn script_with(text: Str, take listed: List<Fan>) -> script.Script {
-  parse(text).answer(edit listed)
-  script.fill(listed, samples.tables())
+  parse(text).answer(edit listed, with_silent_word())
+  script.fill(listed, with_silent_word())
 }
 
 fn added_to(text: Str, rows: Str) -> Text? {
@@ -138,6 +152,8 @@ table Piece  | text: Str {
   word       | "Zxq"
   shouted    | "ＺＸＱ"
   hangul     | "별"
+  silent     | " ෆ "
+  initial    | "J"
   digit      | "3"
   less       | "<"
   equals     | "="

@@ -140,7 +140,7 @@ fn run(options: Options) -> Text {
       if options.names is none {
         given == parsed
       } else {
-        any load_book(_, _) returned names { names.has_answered(parsed, given) }
+        any load_book(_, _) returned names { names.has_answered(parsed, given, used) }
       }
     })
       and (any tables.parse_digits(_) returned parsed { used.digits == parsed })
@@ -155,7 +155,7 @@ fn run(options: Options) -> Text {
   choices = load(options.templates.path(), text => templates.parse(text))
   var listed = load(options.fans.path(), text => fans.parse(text, choices))
   if options.names is some(file) {
-    load_book(file.path(), may_be_missing: options.add_queries).answer(edit listed)
+    load_book(file.path(), may_be_missing: options.add_queries).answer(edit listed, readings)
   }
 
   // Filling here lets the list be freed before the lines are packed.

@@ -254,6 +254,25 @@ pub fn Tables.final_sound(self, glyphs: [Glyph]) -> FinalSound {
   :silent
 }
 
+// Returns the name from the first thing in it that's spoken to the last.
+pub fn Tables.spoken_span(self, glyphs: [Glyph]) -> [Glyph] {
+  var name = words.without_outer_decorations(glyphs)
+  for word in reverse words.split(glyphs) {
+    if @read_word(word) is not [:silent] { break }
+    name = without_trailing_decorations(name[..name.size - word.size])
+  }
+
+  for word in words.split(name) {
+    match @read_word(word) {
+      [:silent] => name = words.without_outer_decorations(name[word.size..])
+      [:silent, _number] => return name[words.start_of_last_run(word, is_digit)..]
+      else => break
+    }
+  }
+
+  name
+}
+
 // Whatever else the tables hold, a Hangul name followed by a number such as 0412 isn't queried if
 // its digits are listed, and takes no other digit's particle than the last one's.
 pub proof fn last_digit_decides(tables: Tables, name: [Glyph], start: Size) {

@@ -52,6 +52,16 @@ thanks fans.csv > out
 grep -q 'ෆ♡아 고마워  \[별\]$' out
 grep -qx 'Segment 1 of 1 (2.0 s)' out
 
+# Nor do they hide the book's answer, at either end.
+awk 'BEGIN {
+  printf "id,nickname\n1,"
+  for (n = 0; n <= 100000; n++) printf (n == 50000 ? " Day6" : " ෆ♡")
+  print ""
+}' > fans.csv
+printf 'nickname,reading\nDay6,데이식스\n' > answered.csv
+thanks fans.csv --names answered.csv > out
+grep -q 'ෆ♡야 고마워  \[데이식스\]$' out
+
 # Four performers add to one book at once. Each shares half of their 4,000 names with the next.
 pids=
 for performer in 0 1 2 3; do
