@@ -821,6 +821,25 @@ test "the book reads any name with silent words at its ends as it does without t
   })
 }
 
+test "a particle in one form is refused behind a typed heart or a silent word" with scenarios {
+  (template, slot) = each(
+    (`{name}<3아 고마워`, `{name:아/야}`),
+    (`{name}</3이 왔다`, `{name:이/가}`),
+    (`{name}ෆ아 고마워`, `{name:아/야}`),
+    (`{name}♡ෆ아 고마워`, `{name:아/야}`),
+    (`{name}~야호!`, `{name:아/야}`),
+    (`"{name},이제 시작"`, `{name:이/가}`),
+  )
+  accepted = "\{name}<3 아주 고마워\n\{name}ෆ 아주 고마워\n\{name}님ෆ 고마워\n"
+  with_stage_words("f1,소라\n", "", () => {
+    write_file("templates.csv", "template\n{accepted}{template}\n")
+    expect run_command(files) == refusal(
+      "templates.csv: line 5: a particle after the name needs both forms, as in {slot}, "
+        + "and an ordinary word needs a space before it"
+    )
+  })
+}
+
 // The model builds each nickname and line from pieces whose sound and length are written out here
 // by hand. It calls none of the program's code.
 type Sound = vowel | rieul | consonant
