@@ -840,6 +840,42 @@ test "a particle in one form is refused behind a typed heart or a silent word" w
   })
 }
 
+// Each silent word has a decoration at its end, since it would join the next one to make another
+// word.
+table Between  | text: Str  | is_unspoken: Bool {
+  heart        | "♡"        | true
+  typed        | "<3"       | true
+  broken       | "</33"     | true
+  keycap       | "1️⃣"       | true
+  letter_emoji | "ℹ️"       | true
+  underscore   | "_"        | true
+  invisible    | "\u{200b}" | true
+  silent       | "ෆ~"       | true
+  bracketed    | "(ෆ)"      | true
+  dotted       | "ㅠ.ㅠ♡"   | true
+  face         | ":D!"      | true
+  crying       | "T_T♡"     | true
+  space        | " "        | false
+  filler       | "\u{3164}" | false
+  listed       | "Luna♡"    | false
+  unlisted     | "ෆෆ♡"      | false
+  number       | "7♡"       | false
+  hangul       | "님"       | false
+}
+
+test "a particle in one form is refused just when no space or sound parts it from the name" (
+  pieces: [Between?; 4],
+) with scenarios {
+  between = pieces.filter_map(piece => piece)
+  text = between.map(piece => "{piece.text}").join("")
+  with_stage_words("f1,소라\n", "", () => {
+    write_file("words.csv", "{stage_words}ㅠ.ㅠ,-\nT_T,-\n")
+    write_file("templates.csv", "template\n\{name}{text}아 고마워\n")
+    expect run_command(files).exit_code
+      == if between.all(piece => piece.is_unspoken) { 1 } else { 0 }
+  })
+}
+
 // The model builds each nickname and line from pieces whose sound and length are written out here
 // by hand. It calls none of the program's code.
 type Sound = vowel | rieul | consonant
