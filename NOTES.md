@@ -5,8 +5,8 @@ Each says what the program does for now.
 
 - **Is `=D ෆ` the face `=D`, or a framed D?** A silent word is more than a decoration, so the `=` is a frame.
   A frame never changes a reading, so the book's row for `D` answers it, and the row for `=D` doesn't.
-- **Should a particle that's typed after a silent word, as in the template `{name}ෆ아`, be a mistake?** It's
-  printed as it was typed, as it is after any other word.
+- **Is the template `{name}ෆෆ아` a mistake, if only `ෆ` is silent?** It's accepted, since a word is looked up
+  whole. `{name}ෆ♡ෆ아` is refused as a mix of silent words and decorations, though in a name ෆ♡ෆ is one word.
 
 ## Rules that always hold
 1. Every fan appears exactly once, in the script or in the query list, however many kinds their rows name.
@@ -74,12 +74,11 @@ Each says what the program does for now.
   The blank kind needs one only if some fan ends up with it.
 - A queried fan still takes a turn at the templates, so answering a query changes nobody else's line.
 - Only the common particles are recognized when they're typed in one form. Others, and any that follows
-  `{name:이/}`, are printed as they were typed. A word that begins like one, as in `{name}여러분`, needs a
-  space before it.
+  `{name:이/}`, are printed as they were typed.
 - A mistake in any file stops the run before anything is printed. Mistakes include two readings for one
   entry, an entry that no name could match, two nicknames or two readings for one id, a particle typed in
-  only one form after `{name}` with no space or word between, and a line break or a control character in
-  an id, a nickname or a template. Of those three, only a nickname may have a tab inside it.
+  only one form after `{name}` with no space or spoken word between, and a line break or a control
+  character in an id, a nickname or a template. Of those three, only a nickname may have a tab inside it.
 - A row of the book matches a whole name, ignoring case, width, font and the decorations at either end.
   Those inside it count, so Dark_Star, Dark Star and DarkStar are three names.
 - A fan's own reading comes first, then the book's row with their id, then its row with none, and then the

@@ -53,6 +53,11 @@ A template has one `{name}`, or one name with a particle, as in `{name:이/가}`
 은/는, 을/를, 과/와, 이랑/랑, 아/야, 이여/여, 으로/로, 이나/나, 이라/라, 이에요/예요, 이야/야, 이었/였 and
 the familiar `이/`. Longer ones build on these, as in `{name:이라/라}고` and `{name:이/}란`.
 
+A particle that's typed in one form is a mistake, as in `{name}아`. So it is behind any mix of decorations and
+silent words with no space, as in `{name}<3아`. **An ordinary word that begins like a particle needs a space
+before it,** since the two can't be told apart. So `{name},이제 시작` and `{name}~야호!` are refused, and
+`{name}, 이제 시작` and `{name}~ 야호!` are accepted.
+
 NOTES.md says how words and numbers are looked up, and what counts as a decoration.
 
 ## Silent words

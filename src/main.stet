@@ -152,7 +152,7 @@ fn run(options: Options) -> Text {
     words: load(options.words.path(), text => tables.parse_words(text)),
   }
 
-  choices = load(options.templates.path(), text => templates.parse(text))
+  choices = load(options.templates.path(), text => templates.parse(text, readings.silent_words()))
   var listed = load(options.fans.path(), text => fans.parse(text, choices))
   if options.names is some(file) {
     load_book(file.path(), may_be_missing: options.add_queries).answer(edit listed, readings)

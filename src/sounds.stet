@@ -37,6 +37,14 @@ pub type Pronunciation = spoken(Reading) | silent
 
 pub data Tables { digits: Map<Text, Reading> = Map(), words: Map<Text, Pronunciation> = Map() }
 
+pub fn Tables.silent_words(self) -> List<Text> {
+  @words.filter_map((word, pronunciation) => if pronunciation is :silent {
+    copy word
+  } else {
+    none
+  })
+}
+
 // The entries that a number is read by, in order. One that has its own entry is read that way. A
 // round one, such as 2000, is its first digit and then the entry for 1000. Any other is read a
 // digit at a time.

@@ -29,14 +29,39 @@ pub fn Template.fill(self, nickname: Str, ending: Ending) -> Text {
 // since some also begin ordinary ones, such as 고객.
 const short_particles = "고 며 면 란 든 든지 든가 시여 다 지 죠 니까 잖아 구나 네요 래 랍니다 세요"
 
+fn is_symbol(glyph: Glyph) -> Bool {
+  glyph.kind is :ornament or glyph.text.chars.all(unicode.is_punctuation_or_symbol)
+}
+
+// Says whether there are only symbols and silent words. A symbol may part two silent words, as in
+// ෆ♡ෆ, or be inside one, as in ㅠ.ㅠ, so both are tried.
+fn is_skippable(glyphs: [Glyph], silent_words: [Text]) -> Bool {
+  var text = "", skippable_sizes = Set<Int>.of([0])
+  for at, glyph in glyphs {
+    text.add(glyph.text)
+    ends_symbol = is_symbol(glyph) and skippable_sizes.has(text.size - glyph.text.size)
+    ends_silent_word = (at + 1 == glyphs.size or is_symbol(glyphs[at + 1]))
+      and silent_words.any(
+        word => text.ends_with(word) and skippable_sizes.has(text.size - word.size)
+      )
+    if ends_symbol or ends_silent_word { skippable_sizes.add(text.size) }
+  }
+
+  skippable_sizes.has(text.size)
+}
+
 // Finds a particle that was typed in one of its forms, which would be wrong for half of the names,
 // and returns what to write in place of the name and the particle.
-fn slot_for_fixed_particle(after: Str) -> Text? {
+fn slot_for_fixed_particle(after: Str, silent_words: [Text]) -> Text? {
   // The glyphs' text is composed, and lacks the invisible characters that could hide a particle.
+  visible = Glyphs.of_fragment(after)
+  start = try visible.find_where(words.is_syllable)
+  if not is_skippable(visible[..start], silent_words) { return none }
+
   // Brackets are dropped for the sake of (으)로.
-  visible = words.text_of(Glyphs.of_fragment(after)).replace("(", "").replace(")", "")
-  (_closing_quotes, rest) = unicode.split_prefix_where(visible, unicode.is_punctuation_or_symbol)
-  (word, _) = unicode.split_prefix_where(rest, unicode.is_letter)
+  rest = visible[start..].filter(glyph => glyph.text is not "(" | ")")
+  end = rest.find_where(glyph => not glyph.text.chars.all(unicode.is_letter)) else rest.size
+  word = words.text_of(rest[..end])
   short = word.trim_prefix("이")
   if short_particles.words().has(short) { return "\{name:이/}{short}" }
 
@@ -54,7 +79,7 @@ fn slot_for_fixed_particle(after: Str) -> Text? {
   slot
 }
 
-pub fn Template.parse(text: Str, line: Int) -> Template {
+pub fn Template.parse(text: Str, line: Int, silent_words: [Text] = []) -> Template {
   // The words that are timed are those on both sides of the name.
   claim if succeeds {
     any Glyphs.of_fragment(asked) returned glyphs {
@@ -77,8 +102,12 @@ pub fn Template.parse(text: Str, line: Int) -> Template {
   if forms is some(pair) {
     particle = Particle.from_pair(pair)
     if particle is none { fail Mistake { line, message: "there's no particle {pair}" } }
-  } else if slot_for_fixed_particle(after) is some(example) {
-    fail Mistake { line, message: "a particle after the name needs both forms, as in {example}" }
+  } else if slot_for_fixed_particle(after, silent_words) is some(example) {
+    fail Mistake {
+      line,
+      message: "a particle after the name needs both forms, as in {example}, "
+        + "and an ordinary word needs a space before it",
+    }
   }
 
   Template { before, particle, after, glyphs: Glyphs.of_fragment("{before} {after}") }
@@ -90,10 +119,10 @@ Row is csv.Csv
 // The templates for one kind of fan.
 pub type Choices = List<Template> where it.size > 0
 
-pub fn parse(text: Str) -> Map<Text, Choices> {
+pub fn parse(text: Str, silent_words: [Text] = []) -> Map<Text, Choices> {
   var by_kind = Map<Text, Choices>()
   for (line, row) in sheets.rows<Row>(text, optional: ["kind"]) {
-    template = Template.parse(row.template, line)
+    template = Template.parse(row.template, line, silent_words)
     kind = unicode.trim(row.kind)
     if edit by_kind.get(kind) is some(choices) {
       choices.push(template)

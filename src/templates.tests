@@ -25,7 +25,7 @@ test "a particle in one form is refused" {
     3,
   ) fails Mistake {
     line: 3,
-    message: `a particle after the name needs both forms, as in {name:이/가}`,
+    message: `a particle after the name needs both forms, as in {name:이/가}, and an ordinary word needs a space before it`,
   }
 }
 
@@ -33,7 +33,7 @@ test "a particle in one form is refused behind an emoji or an invisible characte
   after = each("♡가", "❤️가", "1️⃣가", "\u{200b}가", "\u{1100}\u{1161}")
   expect Template.parse("\{name}{after} 왔다", 3) fails Mistake {
     line: 3,
-    message: `a particle after the name needs both forms, as in {name:이/가}`,
+    message: `a particle after the name needs both forms, as in {name:이/가}, and an ordinary word needs a space before it`,
   }
 }
 
@@ -46,12 +46,12 @@ test "a particle in one form is refused if it drops its 이, or has brackets" {
   )
 
   expect Template.parse(typed, 3) fails Mistake { line: 3, .. }
-  _ = Template.parse(typed, 3) catch e { expect e.message.ends_with("as in {example}") }
+  expect advice(typed) == example
 }
 
 expect Template.parse("\{name}다{each("\u{3164}", "\u{2800}")}고마워", 3) fails Mistake {
   line: 3,
-  message: `a particle after the name needs both forms, as in {name:이/}다`,
+  message: `a particle after the name needs both forms, as in {name:이/}다, and an ordinary word needs a space before it`,
 }
 
 // What Korean puts after 민준 and after 민지, from its grammar and not from the table of particles.
@@ -63,7 +63,11 @@ const alternations = """
 
 // Returns the slot that the refusal suggests.
 fn advice(template: Str) -> Text? {
-  _ = Template.parse(template, 1) catch e { return copy try e.message.cut_text("as in ").1 }
+  _ = Template.parse(template, 1) catch e {
+    rest = try e.message.cut_text("as in ").1
+    return copy try rest.strip_suffix(", and an ordinary word needs a space before it")
+  }
+
   none
 }
 
@@ -84,6 +88,12 @@ test "every particle in one form is refused, with advice that's right for both k
       }
     }
   }
+}
+
+test "a word hides a particle only if it isn't silent" {
+  template = "\{name}{each("ㅋ", "^^ㅋ", "ㅋ:D", "ㅋ<3ㅋ", "%ㅋ")}아 고마워"
+  expect Template.parse(template, 3, ["ㅋ", ":d"]) fails Mistake { line: 3, .. }
+  expect Template.parse(template, 3, ["ㅋㅋ", ":d"]).particle is none
 }
 
 test "a word that's the same after every name is accepted" {
