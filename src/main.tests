@@ -876,6 +876,39 @@ test "a particle in one form is refused just when no space or sound parts it fro
   })
 }
 
+test "a letter emoji or a keycap inside a name or a word makes it another" with scenarios {
+  fans = """
+    f1,B🅰️T
+    f2,B🅾️T
+    f3,루나1️⃣호Fan
+    f4,루나2️⃣호Fan
+    f5,C🅰️T
+    f6,C🅾️T
+    f7,C#T
+    f8,B🅰️T1️⃣
+    """
+  names = "'B🅰️T,배트,\n'B🅾️T,봇,\n'루나1️⃣호Fan,루나일호팬,\n"
+  expected = """
+    Segment 1 of 1 (11.2 s)
+      B🅰️T야 고마워  [배트]
+      B🅾️T아 고마워  [봇]
+      루나1️⃣호Fan아 고마워  [루나일호팬]
+      C🅰️T아 고마워  [캣]
+      B🅰️T1️⃣야 고마워  [배트]
+
+    Names needing a pronunciation: 3
+      f4: 루나2️⃣호Fan  [no reading for fan]
+      f6: C🅾️T  [no reading for c🅾️t]
+      f7: C#T  [no reading for c#t]
+
+    """
+  with_stage_words(fans, names, () => {
+    write_file("words.csv", "{stage_words}C🅰️T,캣\n")
+    expect run_command(adding_queries) == added(3, expected)
+    expect read_file("names.csv") == "nickname,reading,id\n{names}'루나2️⃣호Fan,,\n'C🅾️T,,\n'C#T,,\n"
+  })
+}
+
 // The model builds each nickname and line from pieces whose sound and length are written out here
 // by hand. It calls none of the program's code.
 type Sound = vowel | rieul | consonant
