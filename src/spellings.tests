@@ -44,3 +44,23 @@ test "a query is answered by adding the word that it names to the table" {
     expect answered.final_sound(name) == :known(:rieul)
   }
 }
+
+const keycaps: List<Text> = "0123456789#*".char_list().map(char => "{char}\u{fe0f}\u{20e3}")
+
+fn without_selector(text: Str) -> Text { text.replace("\u{fe0f}", "") }
+
+// The book and the words table both compare this text, and a query or a cue prints it.
+test "every emoji inside a word is kept as itself, so no two share an entry" {
+  emoji = chars_with("Emoji").filter(char => Int(char) >= 0x80).map(char => "{char}\u{fe0f}")
+  typed = (emoji + keycaps + ["#", "*"]).map(inner => "b{inner}t")
+  expect typed.filter(word => without_selector(key(word)) != without_selector(word)) == []
+  expect typed.filter(word => key(key(word)) != key(word)) == []
+
+  rows = typed.map(word => "{word},별\n").join("")
+  expect tables.parse_words("written,reading\n{rows}").size == typed.size
+}
+
+test "a keycap is the same with or without its variation selector" {
+  keycap = each(keycaps)
+  expect key(without_selector(keycap)) == key(keycap)
+}
