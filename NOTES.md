@@ -15,7 +15,7 @@ Each says what the program does for now.
 4. Decorations around a name's words, visible or not, never change its reading or its particle, unless they
    complete a face, an amount or a number. In the book, a name of decorations alone is all of its
    characters, so ♡♡ and ♡♡♡ are two names.
-5. A name whose final sound is unknown is queried, and never given a guessed one.
+5. A name whose final sound is unknown is queried, and never given a guessed one, or another name's.
 6. A segment never runs over its time, unless it's a single line that's too long for any segment.
 7. Adding queries never loses or changes anything in the book, and always leaves it readable. Two runs at
    once neither lose nor double a row.
@@ -81,6 +81,8 @@ Each says what the program does for now.
   character in an id, a nickname or a template. Of those three, only a nickname may have a tab inside it.
 - A row of the book matches a whole name, ignoring case, width, font and the decorations at either end.
   Those inside it count, so Dark_Star, Dark Star and DarkStar are three names.
+- A letter emoji or a keycap inside a name or a word is compared and printed as itself. So B🅰️T, B🅾️T, B#️⃣T
+  and B#T are four names, and four words. A keycap is the same with or without U+FE0F.
 - A fan's own reading comes first, then the book's row with their id, then its row with none, and then the
   tables. A row with a blank reading answers nothing and hides nothing, but isn't added again.
 - Silent words are dropped from both ends of a fan's name or from neither, and never from a row's. So a row

@@ -7,7 +7,9 @@ from stet import Ending, Glyph, Kind
 FINAL_RIEUL = "\N{HANGUL JONGSEONG RIEUL}"
 
 # Keycaps such as 1️⃣, and the few other emoji that Unicode builds on a digit or a letter.
-LETTERED_EMOJI = re.compile("[0-9]\ufe0f?\u20e3|[\u2139\u24c2\u3297\u3299\U0001f170\U0001f171\U0001f17e\U0001f17f]\ufe0f")
+LETTERED_EMOJI = re.compile(
+    "([0-9#*]\ufe0f?\u20e3|[\u2139\u24c2\u3297\u3299\U0001f170\U0001f171\U0001f17e\U0001f17f]\ufe0f)"
+)
 
 # The Hangul fillers and the empty Braille pattern look blank, though Unicode calls them letters and a symbol.
 BLANK = re.compile(r"[\s\u115f\u1160\u3164\u2800]")
@@ -34,7 +36,7 @@ INVISIBLE = re.compile("[\u17b4\u17b5\u180b-\u180f\u2065\ufff0-\ufff8\U000e0000-
 # unicodedata calls an emoji unassigned if it's newer than Python, as 🩷 is for 3.11.
 EMOJI_BLOCKS = re.compile("[\U0001f000-\U0001faff]")
 
-# What follows is searched for in the glyphs' text, which is plain and has one character for each.
+# What follows is searched for in searched_text.
 WORD_PART = r"[^\W_가-힣]"
 HEART = "</?3+"
 HEART_BEFORE_LETTER = re.compile(f"{HEART}(?![0-9])(?={WORD_PART})")
@@ -114,6 +116,11 @@ def glyph_of(char, previous):
     return Glyph(Kind.letter, char)
 
 
+def emoji_glyph(emoji):
+    """A keycap may be typed without its variation selector."""
+    return Glyph(Kind.ornament, emoji[0] + "\ufe0f" + emoji[1:].removeprefix("\ufe0f"))
+
+
 def set_kind(glyphs, found, kind):
     glyphs[found.start() : found.end()] = [Glyph(kind, char) for char in found[0]]
 
@@ -121,14 +128,19 @@ def set_kind(glyphs, found, kind):
 def lone_glyphs(text):
     """These take no account of hearts, faces or amounts."""
     glyphs = []
-    for char in plain_text(LETTERED_EMOJI.sub("#", text)):
-        if glyph := glyph_of(char, glyphs[-1] if glyphs else None):
-            glyphs.append(glyph)
+    for piece in LETTERED_EMOJI.split(text):
+        if LETTERED_EMOJI.match(piece):
+            glyphs.append(emoji_glyph(piece))
+            continue
+        for char in plain_text(piece):
+            if glyph := glyph_of(char, glyphs[-1] if glyphs else None):
+                glyphs.append(glyph)
     return glyphs
 
 
 def searched_text(glyphs):
-    return "".join(glyph.text for glyph in glyphs)
+    """Has one character for each glyph, so # stands in for an emoji that's made of several."""
+    return "".join([glyph.text if len(glyph.text) == 1 else "#" for glyph in glyphs])
 
 
 def with_compounds(lone):
