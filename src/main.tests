@@ -909,6 +909,33 @@ test "a letter emoji or a keycap inside a name or a word makes it another" with 
   })
 }
 
+test "a row that was cleared is skipped in every file, and the book keeps it" with scenarios {
+  expected = """
+    Segment 1 of 1 (6.8 s)
+      소라야 고마워
+      Luna야 고마워  [루나]
+      민지7아 고마워  [민지 칠]
+
+    Names needing a pronunciation: 0
+
+    """
+  names = "nickname,reading,id\n,,\n , ,\n "
+  with_book("", names, () => {
+    write_file("fans.csv", "id,nickname,kind\nf1,소라,\n,,\nf2,Luna,\n , ,\nf3,민지7,\n,,\n")
+    write_file("templates.csv", "kind,template\n,\n,\{name:아/야} 고마워\n,\n")
+    write_file("digits.csv", "written,reading\n,\n7,칠\n")
+    write_file("words.csv", "written,reading\nLuna,루나\n,\n")
+    expect run_command(files) == CommandResult { stdout: expected }
+
+    write_file("fans.csv", "id,nickname\nf1,Zxq\nf2, \n")
+    expect run_command(adding_queries).exit_code == 0
+    expect read_file("names.csv") == "{names}\n'Zxq,,\n' ,,\n"
+
+    write_file("fans.csv", "id,nickname,note\n,,\n{each(",소라,", ",,단골")}\n")
+    expect run_command(files) == refusal("fans.csv: line 3: the fan has no id")
+  })
+}
+
 // The model builds each nickname and line from pieces whose sound and length are written out here
 // by hand. It calls none of the program's code.
 type Sound = vowel | rieul | consonant
