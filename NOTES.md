@@ -75,6 +75,8 @@ Each says what the program does for now.
 - A queried fan still takes a turn at the templates, so answering a query changes nobody else's line.
 - Only the common particles are recognized when they're typed in one form. Others, and any that follows
   `{name:이/}`, are printed as they were typed.
+- A row of blank cells is skipped however many it has, and stays in the book. One that has something only
+  in an ignored column isn't blank, so in the list of fans it's a fan with no id.
 - A mistake in any file stops the run before anything is printed. Mistakes include two readings for one
   entry, an entry that no name could match, two nicknames or two readings for one id, a particle typed in
   only one form after `{name}` with no space or spoken word between, and a line break or a control

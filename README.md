@@ -37,7 +37,8 @@ unreadable or has a mistake, 2 for a wrong option, and 3 if the output couldn't 
 couldn't be saved.
 
 ## The files
-Each is a UTF-8 CSV with a header, whose names may be in any case. Other columns are ignored.
+Each is a UTF-8 CSV with a header, whose names may be in any case. Other columns are ignored. A row
+below the header is skipped if all of its cells are empty or just spaces.
 
 | File | Columns |
 |-|-|

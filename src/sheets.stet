@@ -23,8 +23,28 @@ pub fn reader_for<T: csv.Csv + Owned>(text: Str) -> csv.Reader {
   reader
 }
 
+// Turns each row of blank cells below the header into empty lines, which a reader skips. It's done
+// beforehand, since a reader with column names stops at a row of the wrong length, even a blank
+// one.
+fn without_blank_rows(text: Str) -> Text {
+  var lines = text.split('\n').list(), reader = csv.reader(text, ','), is_header = true
+
+  // From a malformed row on, the text is left as it is, so that mistakes are reported in order.
+  while reader.next() catch _ { false } {
+    if not is_header and reader.row.all(cell => unicode.trim(cell).is_empty()) {
+      first = reader.line - 1
+      for at in first..=first + reader.row.sum(cell => cell.count("\n")) { lines[at] = "" }
+    }
+
+    is_header = false
+  }
+
+  lines.join("\n")
+}
+
 pub fn rows<T: csv.Csv + Owned>(text: Str, optional: [Str] = []) -> List<(Int, T)> {
-  var reader = reader_for<T>(text), rows = List<(Int, T)>()
+  filled = without_blank_rows(text)
+  var reader = reader_for<T>(filled), rows = List<(Int, T)>()
 
   // Otherwise a list that lacks its header, and has one row, would be taken for an empty list.
   for column in csv.column_names<T>() {
