@@ -199,6 +199,11 @@ syllable and how it ends. If the two ever disagreed, the program would stop with
   11,172 syllables, the letters and numbers of every script, the fonts and widths, every currency, and
   some 500 faces, with each blank in each place. NOTES.md lists the marks and symbols that do change how
   a name is read, and those that are skipped though they may have a sound.
+- Where a frame or a typed heart ends. Common symbols and every pair of eyes are tried before names that begin
+  with a lone letter, and common symbols between a heart and a number. That every emoji and keycap inside
+  a word is compared as itself.
+- That a template's particle in one form is refused, which is tried behind generated mixes of decorations
+  and words. That blank rows are skipped and the others keep their lines, which is tried on generated files.
 - Reading CSV, the tables and the templates, which characters count as line breaks or controls, and that
   a fan's `kind` and `reading` are those typed in their row. The tables' readings are the agency's, and
   nothing checks that they're right.

@@ -183,8 +183,7 @@ fn Book.reading_for(self, fan: Fan, pronunciations: Tables) -> Reading? {
   if fan.reading is some(own) { return own }
   if @reading(Name.of(fan.nickname, fan.glyphs), fan.id) is some(whole) { return whole }
 
-  // It's read afresh, since what was a face after a silent word may now be a frame, as in ෆ
-  // @J-Hope.
+  // The rest is read afresh, since the @ of "ෆ @J-Hope" is only a frame once it opens the name.
   short = try shortened(fan.glyphs, pronunciations)
   @reading(Name.of(short, Glyphs.of(short)), fan.id)
 }

@@ -36,7 +36,7 @@ INVISIBLE = re.compile("[\u17b4\u17b5\u180b-\u180f\u2065\ufff0-\ufff8\U000e0000-
 # unicodedata calls an emoji unassigned if it's newer than Python, as 🩷 is for 3.11.
 EMOJI_BLOCKS = re.compile("[\U0001f000-\U0001faff]")
 
-# What follows is searched for in searched_text.
+# What follows is searched for in the glyphs' plain text, as searched_text gives it.
 WORD_PART = r"[^\W_가-힣]"
 HEART = "</?3+"
 HEART_BEFORE_LETTER = re.compile(f"{HEART}(?![0-9])(?={WORD_PART})")

@@ -19,8 +19,7 @@ pub port Glyphs {
   // Invisible characters, and marks such as underlines, have no glyph.
   of(text: Str) readonly -> List<Glyph>
 
-  // The same for text that needn't open a name, such as a table's word or a template's. So its
-  // first symbols are never taken for a frame, and @J-Hope is one word here, as it is in
-  // 민지@J-Hope.
+  // The same for text that needn't open a name, such as a table's word or a template. Its first
+  // symbols are never taken for a frame, so @J-Hope is one word here, as it is in 민지@J-Hope.
   of_fragment(text: Str) readonly -> List<Glyph>
 }

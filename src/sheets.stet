@@ -24,8 +24,7 @@ pub fn reader_for<T: csv.Csv + Owned>(text: Str) -> csv.Reader {
 }
 
 // Turns each row of blank cells below the header into empty lines, which a reader skips. It's done
-// beforehand, since a reader with column names stops at a row of the wrong length, even a blank
-// one.
+// first, since a reader with column names stops at a row of the wrong length, even a blank one.
 fn without_blank_rows(text: Str) -> Text {
   var lines = text.split('\n').list(), reader = csv.reader(text, ','), is_header = true
 

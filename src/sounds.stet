@@ -38,11 +38,7 @@ pub type Pronunciation = spoken(Reading) | silent
 pub data Tables { digits: Map<Text, Reading> = Map(), words: Map<Text, Pronunciation> = Map() }
 
 pub fn Tables.silent_words(self) -> List<Text> {
-  @words.filter_map((word, pronunciation) => if pronunciation is :silent {
-    copy word
-  } else {
-    none
-  })
+  @words.filter_map((word, entry) => if entry is :silent { copy word } else { none })
 }
 
 // The entries that a number is read by, in order. One that has its own entry is read that way. A
