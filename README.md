@@ -28,13 +28,17 @@ Names needing a pronunciation: 3
   f10: 토끼ㅠㅠ  [no reading for ㅠㅠ]
 ```
 
-The brackets after a line give the reading that its particle was chosen for. To answer a query, add the
-word or number to its table, answer the name in the book, or give that fan a `reading`, and run it again.
+The particle follows the whole nickname, decorations included. The brackets after a line are its cue, which
+gives the reading that the particle was chosen for. A name whose final sound is unknown gets a query in place
+of a line. To answer one, add the word or number to its table, answer the name in the book, or give that fan
+a `reading`, and run the command again.
 
 A line takes `--syllable-ms` (200) for each syllable, and then `--pause-ms` (1000). A segment takes at
-most `--segment-seconds` (60). The exit code is 0 even if there are queries, 1 for a file that's
-unreadable or has a mistake, 2 for a wrong option, and 3 if the output couldn't be written or the book
-couldn't be saved.
+most `--segment-seconds` (60). A line that's too long for any segment has one to itself, which is marked
+"over the limit".
+
+The exit code is 0 even if there are queries, 1 for a file that's unreadable or has a mistake, 2 for a wrong
+option, and 3 if the output couldn't be written or the book couldn't be saved.
 
 ## The files
 Each is a UTF-8 CSV with a header, whose names may be in any case. Other columns are ignored. A row
