@@ -110,6 +110,7 @@ different machines that share a folder may not take turns. Nor does a spreadshee
 was opened before a run drops that run's rows, until their names are next queried.
 
 ## Limits
+### Names that can be misread
 These names go in the script with no query, and can get the wrong particle. **A fan's `reading` corrects
 a misread name.**
 
@@ -118,7 +119,9 @@ a misread name.**
 | Day6 | A word that the words table lacks ends as its final number does, so this ends in 육, and not in 식스. Listing it there corrects it too |
 | C# | Most symbols are skipped, even one that's spoken, so this ends as C does if the words table lists C |
 | 김민* | The mask is skipped too, so this ends as 김민 does, whatever syllable it hides |
-| x3 | A face that isn't recognized is read as any other word or number, so this ends in 삼 |
+| x3, 민준S2, Luna0_0 | A face that isn't recognized is read as any other word or number, so these end in 삼, 이 and 공 |
+| 소라^ 0 ^, 소라100 $ | A space hides a face or an amount, so these end in 공 and 백 |
+| 민준º | Unicode calls º a letter, so this ends as o does if the words table lists o |
 
 A frame can look like a face. The symbols that open a name are a frame if a Latin letter comes next, and
 more than decorations follows that letter, as in `*I love Day6*` and `@J-Hope`. The exceptions are `:` or `;`
@@ -127,8 +130,18 @@ directly before the letter, and the same symbol directly on both its sides. So `
 as the letter D, and the frames of `*I*love*Day6*`, `*3 Day6*` and `*Я Day6*` are taken for faces, so those
 names need their own rows in the book.
 
-A right-to-left override (U+202E) in a nickname is printed as it was submitted, and can make the rest of
-its line show backwards. Nothing warns of it, and a `reading` doesn't remove it.
+### Entries that don't match
+- The words table lists a face as its query spells it. So the entry for `소라^0^` is `^0`, and `^0^` is refused.
+- `ෆ♡Day6` is one word, and the `^ㅎ` of `소라^^ㅎ` is a face, so marking ෆ or ㅎ as silent doesn't cover them.
+- The marks `ˎˊ` are letters too, so `민준ˎˊ` is queried until the words table lists them.
+- A spreadsheet that saves a book's id 007 as 7 cuts that row off from its fan.
+- One fan's two readings clash even if they differ only by a space, which stops the run.
+
+### Mistakes that get no warning
+- A misspelled optional column, such as `readings`, is ignored.
+- The templates `{name}에요`, `{name} 가` and `{name:이/}을` are printed as typed, whatever the name's final sound.
+- A right-to-left override (U+202E) in a nickname is printed as it was submitted, and can make the rest of
+  its line show backwards. A `reading` doesn't remove it.
 
 ## What's proved
 These rules are proved for the runs that finish, with two gaps:
