@@ -8,8 +8,51 @@ import server/scenarios {
 
 const example: [(Str, [u8])] = embed "../example/"
 const files = "fans.csv --templates templates.csv --digits digits.csv --words words.csv"
+const reading_book = "{files} --names names.csv"
+const adding_queries = "{reading_book} --add-queries"
 
 fn with_example(scene: fn()) { scenarios.run(main, autostart: false, files: example, scene) }
+
+const praising = ",\{name:이/가} 최고!\n"
+const calling = ",\{name:아/야} 고마워\n"
+const silent_words = "ෆ,-\nㅋㅋ,-\nㅠㅠ, - \nxx,-\n:D,-\n^o,-\n"
+
+// All but the book are rows, which go below the headers that with_inputs writes.
+data Inputs {
+  fans: Text,
+  templates: Text = praising,
+  more_words: Text = "",
+  book: Text? = none,  // This is the whole file, or none if it's missing.
+}
+
+const digit_rows = "0,공\n1,일\n2,이\n3,삼\n4,사\n6,육\n7,칠\n100,백\n1000,천\n1004,천사\n"
+
+fn with_inputs(inputs: Inputs, scene: fn()) {
+  scenarios.run(main, autostart: false, () => {
+    write_file("fans.csv", "id,nickname,kind,reading\n{inputs.fans}")
+    write_file("templates.csv", "kind,template\n{inputs.templates}")
+    write_file("digits.csv", "written,reading\n{digit_rows}")
+    write_file("words.csv", "written,reading\nLuna,루나\nMoon,문\n{inputs.more_words}")
+    if inputs.book is some(text) { write_file("names.csv", text) }
+    scene()
+  })
+}
+
+// Runs the command once, with the book if there is one.
+fn expect_result(inputs: Inputs, expected: CommandResult) {
+  command = if inputs.book is none { files } else { reading_book }
+  with_inputs(inputs, () => expect run_command(command) == expected)
+}
+
+fn printed(stdout: Str) -> CommandResult { CommandResult { stdout } }
+
+fn refusal(message: Str) -> CommandResult {
+  CommandResult { exit_code: 1, stderr: "thanks: {message}\n" }
+}
+
+fn added(rows: Int, stdout: Str) -> CommandResult {
+  CommandResult { stdout, stderr: "thanks: rows added to the book: {rows}\n" }
+}
 
 test "the example is filled, packed and queried" with scenarios {
   expected = """
@@ -31,14 +74,14 @@ test "the example is filled, packed and queried" with scenarios {
 
     """
   with_example(() => {
-    expect run_command("{files} --segment-seconds 15") == CommandResult { stdout: expected }
+    expect run_command("{files} --segment-seconds 15") == printed(expected)
   })
 }
 
 test "an empty list makes an empty script" with scenarios {
   with_example(() => {
     write_file("fans.csv", "id,nickname\n")
-    expect run_command(files) == CommandResult { stdout: "Names needing a pronunciation: 0\n" }
+    expect run_command(files) == printed("Names needing a pronunciation: 0\n")
   })
 }
 
@@ -50,10 +93,6 @@ test "a line that's a millisecond too long is marked" with scenarios {
     expect run_command("{paced} 200").stdout.starts_with("Segment 1 of 1 (1.0 s)\n")
     expect run_command("{paced} 201").stdout.starts_with("Segment 1 of 1 (1.1 s, over the limit)\n")
   })
-}
-
-fn refusal(message: Str) -> CommandResult {
-  CommandResult { exit_code: 1, stderr: "thanks: {message}\n" }
 }
 
 test "a mistake in a file is reported with its place, and no script is printed" with scenarios {
@@ -74,27 +113,12 @@ test "a mistake in a file is reported with its place, and no script is printed" 
   })
 }
 
-const one_template = "kind,template\n,\{name:이/가} 최고!\n"
-
 const two_kinds = """
-  kind,template
   gift,\{name:이/가} 준 선물!
   gift,"\{name:아/야}, 선물 고마워!"
   member,새 멤버는 \{name:으로/로} 결정!
   member,\{name:을/를} 환영해!
   """
-
-fn write_inputs(fans: Str, templates: Str) {
-  write_file("fans.csv", "id,nickname,kind,reading\n{fans}")
-  write_file("templates.csv", templates)
-  write_file("digits.csv", "written,reading\n0,공\n1,일\n2,이\n3,삼\n6,육\n7,칠\n100,백\n")
-  write_file("words.csv", "written,reading\nluna,루나\nmoon,문\n")
-}
-
-fn run_on(fans: Str, templates: Str) -> CommandResult {
-  write_inputs(fans, templates)
-  run_command(files)
-}
 
 test "a name that's padded with a filler is read as with a space, and printed as submitted"
     with scenarios {
@@ -120,7 +144,7 @@ test "a name that's padded with a filler is read as with a space, and printed as
       f7: 민지\u{3164}0_0  [no reading for 0_0]
 
     """
-  with_example(() => expect run_on(fans, one_template) == CommandResult { stdout: expected })
+  expect_result(Inputs { fans }, printed(expected))
 }
 
 test "a framed name gets its line, and a face is queried" with scenarios {
@@ -136,7 +160,7 @@ test "a framed name gets its line, and a face is queried" with scenarios {
       f5: 민지-3-  [no reading for -3-]
 
     """
-  with_example(() => expect run_on(fans, one_template) == CommandResult { stdout: expected })
+  expect_result(Inputs { fans }, printed(expected))
 }
 
 test "a name between signs gets its line, and an amount is queried" with scenarios {
@@ -152,7 +176,7 @@ test "a name between signs gets its line, and an amount is queried" with scenari
       f5: $100  [no reading for $100]
 
     """
-  with_example(() => expect run_on(fans, one_template) == CommandResult { stdout: expected })
+  expect_result(Inputs { fans }, printed(expected))
 }
 
 test "a tab in a nickname is read as a space, and printed as submitted" with scenarios {
@@ -167,7 +191,7 @@ test "a tab in a nickname is read as a space, and printed as submitted" with sce
       f4: \t  [only decorations]
 
     """
-  with_example(() => expect run_on(fans, one_template) == CommandResult { stdout: expected })
+  expect_result(Inputs { fans }, printed(expected))
 }
 
 test "a typed heart before a word is skipped, and a blank Braille pattern is a space"
@@ -190,7 +214,7 @@ test "a typed heart before a word is skipped, and a blank Braille pattern is a s
       f2: <3Zxq  [no reading for zxq]
 
     """
-  with_example(() => expect run_on(fans, one_template) == CommandResult { stdout: expected })
+  expect_result(Inputs { fans }, printed(expected))
 }
 
 test "a fan with two kinds is thanked once, for the first" with scenarios {
@@ -215,7 +239,7 @@ test "a fan with two kinds is thanked once, for the first" with scenarios {
       f4: Zxq  [no reading for zxq]
 
     """
-  with_example(() => expect run_on(fans, two_kinds) == CommandResult { stdout: expected })
+  expect_result(Inputs { fans, templates: two_kinds }, printed(expected))
 }
 
 test "a fan's place, kind and reading may each come from another row" with scenarios {
@@ -228,27 +252,18 @@ test "a fan's place, kind and reading may each come from another row" with scena
     Names needing a pronunciation: 0
 
     """
-  with_example(() => expect run_on(fans, two_kinds) == CommandResult { stdout: expected })
+  expect_result(Inputs { fans, templates: two_kinds }, printed(expected))
 }
 
 test "a fan's second row can't have a mistyped kind or another nickname" with scenarios {
-  with_example(() => {
-    expect run_on("f1,민준,gift,\nf1,민준,membr,\n", two_kinds)
-      == refusal(`fans.csv: line 3: there's no template for the kind "membr"`)
-    expect run_on("f1,민준,gift,\nf1,민지,member,\n", two_kinds)
-      == refusal("fans.csv: line 3: fan f1 is on line 2 with different details")
-  })
-}
-
-const reading_book = "{files} --names names.csv"
-
-// The book is missing if `names` is none.
-fn with_book(fans: Str, names: Str?, scene: fn()) {
-  with_example(() => {
-    write_inputs(fans, one_template)
-    if names is some(text) { write_file("names.csv", text) }
-    scene()
-  })
+  (second_row, message) = each(
+    ("f1,민준,membr,", `there's no template for the kind "membr"`),
+    ("f1,민지,member,", "fan f1 is on line 2 with different details"),
+  )
+  expect_result(
+    Inputs { fans: "f1,민준,gift,\n{second_row}\n", templates: two_kinds },
+    refusal("fans.csv: line 3: {message}"),
+  )
 }
 
 test "the book answers whole names, however they're typed" with scenarios {
@@ -262,7 +277,7 @@ test "the book answers whole names, however they're typed" with scenarios {
     f7,민지 7살,,
     f8,DarkStar,,
     """
-  names = """
+  book = """
     nickname,reading,id
     민준ෆ,민준,
     xXShadowXx,섀도,
@@ -284,11 +299,7 @@ test "the book answers whole names, however they're typed" with scenarios {
       f8: DarkStar  [no reading for darkstar]
 
     """
-  with_book(
-    fans,
-    names,
-    () => expect run_command(reading_book) == CommandResult { stdout: expected },
-  )
+  expect_result(Inputs { fans, book }, printed(expected))
 }
 
 test "a fan's reading outranks the book's rows, which outrank the tables" with scenarios {
@@ -302,7 +313,7 @@ test "a fan's reading outranks the book's rows, which outrank the tables" with s
     f7,민준(본계),,
     f8,Luna,,
     """
-  names = """
+  book = """
     nickname,reading,id
     Jean,,
     Jean,진,
@@ -329,11 +340,7 @@ test "a fan's reading outranks the book's rows, which outrank the tables" with s
       f5: Qwz  [no reading for qwz]
 
     """
-  with_book(
-    fans,
-    names,
-    () => expect run_command(reading_book) == CommandResult { stdout: expected },
-  )
+  expect_result(Inputs { fans, book }, printed(expected))
 }
 
 test "a row with no nickname answers an empty one, and one for 2NE1 doesn't answer <32NE1"
@@ -346,31 +353,24 @@ test "a row with no nickname answers an empty one, and one for 2NE1 doesn't answ
     Names needing a pronunciation: 0
 
     """
-  with_book("f1,,,\nf2,<32NE1,,\n", "nickname,reading\n,익명\n2NE1,투애니원\n", () => {
-    expect run_command(reading_book) == CommandResult { stdout: expected }
-  })
+  book = "nickname,reading\n,익명\n2NE1,투애니원\n"
+  expect_result(Inputs { fans: "f1,,,\nf2,<32NE1,,\n", book }, printed(expected))
 }
 
 test "the book doesn't read a template's words" with scenarios {
-  with_book("f1,민준,,\n", "nickname,reading\n최고,가장좋아\n", () => {
+  with_inputs(Inputs { fans: "f1,민준,,\n", book: "nickname,reading\n최고,가장좋아\n" }, () => {
     expect run_command(reading_book).stdout.starts_with("Segment 1 of 1 (2.0 s)\n  민준이 최고!\n")
   })
 }
 
 test "a book that's missing or has a mistake is refused, even if no fan needs it" with scenarios {
-  with_book("f1,민준,,\n", none, () => {
+  with_inputs(Inputs { fans: "f1,민준,,\n" }, () => {
     expect run_command(reading_book) == refusal("names.csv: no such file or folder")
 
     write_file("names.csv", "nickname,reading,id\nZxq,지큐,\nZXQ♡,직,\n")
     expect run_command(reading_book)
       == refusal("names.csv: line 3: this name has a different reading on line 2")
   })
-}
-
-const adding_queries = "{reading_book} --add-queries"
-
-fn added(rows: Int, stdout: Str) -> CommandResult {
-  CommandResult { stdout, stderr: "thanks: rows added to the book: {rows}\n" }
 }
 
 test "a missing book is created with the queries, and a second run adds nothing" with scenarios {
@@ -407,10 +407,10 @@ test "a missing book is created with the queries, and a second run adds nothing"
     '♡♡♡,,
 
     """
-  with_book(fans, none, () => {
+  with_inputs(Inputs { fans }, () => {
     expect run_command(adding_queries) == added(5, expected)
     expect read_file("names.csv") == created
-    expect run_command(reading_book) == CommandResult { stdout: expected }
+    expect run_command(reading_book) == printed(expected)
     expect run_command(adding_queries) == added(0, expected)
     expect read_file("names.csv") == created
   })
@@ -435,23 +435,23 @@ test "a book that a spreadsheet saved is read, and added to in its own form" wit
       f5: Qwz  [no reading for qwz]
 
     """
-  names = "\u{feff}Reading,note,Nickname\r\n지큐,\"단골, 3월부터\",'Zxq♡\r\n"
+  book = "\u{feff}Reading,note,Nickname\r\n지큐,\"단골, 3월부터\",'Zxq♡\r\n"
     + "하트,,'♡♡♡\r\n사랑,,''♡'\r\n,,\r\n원투,,'1-2"
-  with_book(fans, names, () => {
+  with_inputs(Inputs { fans, book }, () => {
     expect run_command(adding_queries) == added(1, expected)
-    expect read_file("names.csv") == "{names}\r\n,,'Qwz\r\n"
+    expect read_file("names.csv") == "{book}\r\n,,'Qwz\r\n"
   })
 }
 
 test "a missing book is created even if there are no queries" with scenarios {
-  with_book("f1,민준,,\n", none, () => {
+  with_inputs(Inputs { fans: "f1,민준,,\n" }, () => {
     expect run_command(adding_queries) == added(0, run_command(files).stdout)
     expect read_file("names.csv") == "\u{feff}nickname,reading,id\n"
   })
 }
 
 test "--add-queries needs --names" with scenarios {
-  with_book("f1,Zxq,,\n", none, () => {
+  with_inputs(Inputs { fans: "f1,Zxq,,\n" }, () => {
     refused = run_command("{files} --add-queries")
     expect refused.exit_code == 2 and refused.stdout == ""
     expect refused.stderr.contains("--add-queries needs --names")
@@ -459,7 +459,7 @@ test "--add-queries needs --names" with scenarios {
 }
 
 test "a mistake in any file leaves the book untouched, or uncreated" with scenarios {
-  names: Str? = each(none, "nickname,reading\n")
+  book: Text? = each(none, "nickname,reading\n")
   (file, text) = each(
     ("fans.csv", "id,nickname\n1,Zxq\n1,Qwz\n"),
     ("templates.csv", "template\n고마워\n"),
@@ -468,7 +468,7 @@ test "a mistake in any file leaves the book untouched, or uncreated" with scenar
     ("names.csv", "nickname,reading\nQwz,qwz\n"),
     ("names.csv", ""),
   )
-  with_book("f1,Zxq,,\n", names, () => {
+  with_inputs(Inputs { fans: "f1,Zxq,,\n", book }, () => {
     write_file(file, text)
     (before, refused) = (read_file("names.csv"), run_command(adding_queries))
     expect refused.exit_code == 1 and refused.stdout == ""
@@ -478,18 +478,18 @@ test "a mistake in any file leaves the book untouched, or uncreated" with scenar
 }
 
 test "a book that can't be saved stays as it was, and no script is printed" with scenarios {
-  names: Str? = each(none, "nickname,reading\nQwz,큐\n")
-  with_book("f1,Zxq,,\n", names, () => {
+  book: Text? = each(none, "nickname,reading\nQwz,큐\n")
+  with_inputs(Inputs { fans: "f1,Zxq,,\n", book }, () => {
     main_host().edit_disk((edit disk) => disk.free_bytes = 0)
     expect run_command(adding_queries)
       == CommandResult { exit_code: 3, stderr: "thanks: can't save names.csv: the disk is full\n" }
-    expect read_file("names.csv") == names
+    expect read_file("names.csv") == book
   })
 }
 
 test "a read-only book is refused only if it needs a row" with scenarios {
-  (names, exit_code) = each(("nickname,reading\nZxq,\n", 0), ("nickname,reading\nQwz,\n", 3))
-  with_book("f1,Zxq,,\n", names, () => {
+  (book, exit_code) = each(("nickname,reading\nZxq,\n", 0), ("nickname,reading\nQwz,\n", 3))
+  with_inputs(Inputs { fans: "f1,Zxq,,\n", book }, () => {
     main_host().edit_disk((edit disk) => {
       with Fs, Disk, FileInfo, FileControl = edit disk {
         file_details.chmod(each("names.csv", "."), 0o555)
@@ -497,14 +497,14 @@ test "a read-only book is refused only if it needs a row" with scenarios {
     })
 
     expect run_command(adding_queries).exit_code == exit_code
-    expect read_file("names.csv") == names
+    expect read_file("names.csv") == book
   })
 }
 
 test "two runs at once neither lose nor double a row" with scenarios {
   set_time_limit(120s)
-  names: Str? = each(none, "nickname,reading\nQwz,큐")
-  with_book("f1,Zxq,,\nf2,Jean,,\n", names, () => {
+  book: Text? = each(none, "nickname,reading\nQwz,큐")
+  with_inputs(Inputs { fans: "f1,Zxq,,\nf2,Jean,,\n", book }, () => {
     write_file("others.csv", "id,nickname\ng1,ZXQ♡\ng2,♡♡\n")
     check_concurrent(adding_queries, adding_queries.replace("fans.csv", "others.csv"))
   })
@@ -512,8 +512,11 @@ test "two runs at once neither lose nor double a row" with scenarios {
 
 test "whatever fails, the book is the old one or has all of its new rows" with scenarios {
   set_time_limit(120s)
-  names: Str? = each(none, "nickname,reading\nQwz,큐")
-  with_book("f1,Zxq,,\nf2,Jean,,\n", names, () => check_all_or_nothing(adding_queries))
+  book: Text? = each(none, "nickname,reading\nQwz,큐")
+  with_inputs(
+    Inputs { fans: "f1,Zxq,,\nf2,Jean,,\n", book },
+    () => check_all_or_nothing(adding_queries),
+  )
 }
 
 test "a time that's out of range is refused" with scenarios {
@@ -521,26 +524,13 @@ test "a time that's out of range is refused" with scenarios {
   with_example(() => expect run_command("{files} {option}").exit_code == 2)
 }
 
-const calling = "template\n\{name:아/야} 고마워\n"
-const silent_words = "written,reading\nLuna,루나\nෆ,-\nㅋㅋ,-\nㅠㅠ, - \nxx,-\n"
-
-fn with_silent_words(fans: Str, templates: Str, scene: fn()) {
-  with_example(() => {
-    write_file("fans.csv", "id,nickname,reading\n{fans}")
-    write_file("templates.csv", templates)
-    write_file("digits.csv", "written,reading\n7,칠\n")
-    write_file("words.csv", silent_words)
-    scene()
-  })
-}
-
 test "a silent word is printed, and the particle fits what comes before it" with scenarios {
   fans = """
-    f1,민준ෆ,
-    f2,소라ෆ,
-    f3,★하늘ㅋㅋ★,
-    f4,토끼ㅠㅠ♡,
-    f5,민준,
+    f1,민준ෆ,,
+    f2,소라ෆ,,
+    f3,★하늘ㅋㅋ★,,
+    f4,토끼ㅠㅠ♡,,
+    f5,민준,,
     """
   expected = """
     Segment 1 of 1 (10.8 s)
@@ -553,20 +543,18 @@ test "a silent word is printed, and the particle fits what comes before it" with
     Names needing a pronunciation: 0
 
     """
-  templates = "{calling}\{name:아/야} 고마워\n\{name:으로/로} 결정\n"
-  with_silent_words(fans, templates, () => {
-    expect run_command(files) == CommandResult { stdout: expected }
-  })
+  templates = "{calling}{calling},\{name:으로/로} 결정\n"
+  expect_result(Inputs { fans, templates, more_words: silent_words }, printed(expected))
 }
 
 test "a silent word anywhere in a name is left out of its cue" with scenarios {
   fans = """
-    f1,ෆ소라,
-    f2,별ෆ빛,
-    f3,Luna ㅋㅋ ෆ,
-    f4,민지7 ㅋㅋ,
-    f5,민지ෆ7,
-    f6,xX_Luna_Xx,
+    f1,ෆ소라,,
+    f2,별ෆ빛,,
+    f3,Luna ㅋㅋ ෆ,,
+    f4,민지7 ㅋㅋ,,
+    f5,민지ෆ7,,
+    f6,xX_Luna_Xx,,
     """
   expected = """
     Segment 1 of 1 (12.4 s)
@@ -580,16 +568,15 @@ test "a silent word anywhere in a name is left out of its cue" with scenarios {
     Names needing a pronunciation: 0
 
     """
-  with_silent_words(fans, "template\n\{name:이/가} 최고\n", () => {
-    expect run_command(files) == CommandResult { stdout: expected }
-  })
+  templates = ",\{name:이/가} 최고\n"
+  expect_result(Inputs { fans, templates, more_words: silent_words }, printed(expected))
 }
 
 test "a silent word is looked up whole" with scenarios {
   fans = """
-    f1,민준ㅋㅋ,
-    f2,민준ㅋㅋㅋ,
-    f3,Lunaㅋㅋ,
+    f1,민준ㅋㅋ,,
+    f2,민준ㅋㅋㅋ,,
+    f3,Lunaㅋㅋ,,
     """
   expected = """
     Segment 1 of 1 (2.2 s)
@@ -600,16 +587,14 @@ test "a silent word is looked up whole" with scenarios {
       f3: Lunaㅋㅋ  [no reading for lunaㅋㅋ]
 
     """
-  with_silent_words(fans, calling, () => {
-    expect run_command(files) == CommandResult { stdout: expected }
-  })
+  expect_result(Inputs { fans, templates: calling, more_words: silent_words }, printed(expected))
 }
 
 test "a silent word in a template takes no time, and gives no cue" with scenarios {
   fans = """
-    f1,민준,
-    f2,소라,
-    f3,하늘ㅋㅋ,
+    f1,민준,,
+    f2,소라,,
+    f3,하늘ㅋㅋ,,
     """
   expected = """
     Segment 1 of 2 (4.4 s)
@@ -622,16 +607,17 @@ test "a silent word in a template takes no time, and gives no cue" with scenario
     Names needing a pronunciation: 0
 
     """
-  with_silent_words(fans, "template\n\{name:아/야} 고마워 ㅋㅋ\n", () => {
-    expect run_command("{files} --segment-seconds 5") == CommandResult { stdout: expected }
+  templates = ",\{name:아/야} 고마워 ㅋㅋ\n"
+  with_inputs(Inputs { fans, templates, more_words: silent_words }, () => {
+    expect run_command("{files} --segment-seconds 5") == printed(expected)
   })
 }
 
 test "a fan's reading and the book outrank a silent word" with scenarios {
   fans = """
-    f1,민준ㅋㅋ,민준 크크
-    f2,소라ㅠㅠ,
-    f3,토끼ㅠㅠ,
+    f1,민준ㅋㅋ,,민준 크크
+    f2,소라ㅠㅠ,,
+    f3,토끼ㅠㅠ,,
     """
   expected = """
     Segment 1 of 1 (7.4 s)
@@ -642,21 +628,21 @@ test "a fan's reading and the book outrank a silent word" with scenarios {
     Names needing a pronunciation: 0
 
     """
-  with_silent_words(fans, calling, () => {
-    write_file("names.csv", "nickname,reading,id\n'소라ㅠㅠ,소라 엉엉,\n'토끼ㅠㅠ,,\n")
-    expect run_command(reading_book) == CommandResult { stdout: expected }
-  })
+  book = "nickname,reading,id\n'소라ㅠㅠ,소라 엉엉,\n'토끼ㅠㅠ,,\n"
+  inputs = Inputs { fans, templates: calling, more_words: silent_words, book }
+  expect_result(inputs, printed(expected))
 }
 
 test "a reading of - is refused in any other file, or beside a spoken one" with scenarios {
   not_hangul = "line 2: a reading must be whole Hangul syllables"
+  both_ways = "written,reading\n{silent_words}ㅋㅋ,크크\n"
   (file, text, message) = each(
-    ("words.csv", "{silent_words}ㅋㅋ,크크\n", `line 7: "ㅋㅋ" already has a different reading`),
+    ("words.csv", both_ways, `line 8: "ㅋㅋ" already has a different reading`),
     ("digits.csv", "written,reading\n7,-\n", not_hangul),
     ("names.csv", "nickname,reading,id\nZxq,-,\n", not_hangul),
     ("fans.csv", "id,nickname,reading\nf1,민준ෆ,-\n", not_hangul),
   )
-  with_silent_words("f1,민준ෆ,\n", calling, () => {
+  with_inputs(Inputs { fans: "f1,민준ෆ,,\n", more_words: silent_words }, () => {
     write_file(file, text)
     command = if file == "names.csv" { reading_book } else { files }
     expect run_command(command) == refusal("{file}: {message}")
@@ -678,7 +664,8 @@ test "a name of silent words alone is queried, until the book answers it" with s
     Names needing a pronunciation: 0
 
     """
-  with_silent_words("f1,ෆ,\nf2,Zxq ෆ,\n", calling, () => {
+  fans = "f1,ෆ,,\nf2,Zxq ෆ,,\n"
+  with_inputs(Inputs { fans, templates: calling, more_words: silent_words }, () => {
     expect run_command(adding_queries) == added(2, queried)
     expect read_file("names.csv") == "\u{feff}nickname,reading,id\n'ෆ,,\n'Zxq ෆ,,\n"
 
@@ -687,39 +674,17 @@ test "a name of silent words alone is queried, until the book answers it" with s
   })
 }
 
-const stage_words = """
-  written,reading
-  Luna,루나
-  J-Hope,제이홉
-  X-Men3,엑스맨쓰리
-  2NE1,투애니원
-  U,유
-  ෆ,-
-  :D,-
-  ^o,-
-
-  """
-
-fn with_stage_words(fans: Str, names: Str, scene: fn()) {
-  with_book("", "nickname,reading,id\n{names}", () => {
-    write_file("fans.csv", "id,nickname\n{fans}")
-    write_file("templates.csv", calling)
-    write_file("words.csv", stage_words)
-    scene()
-  })
-}
-
 test "a frame before a lone letter is skipped, and a face is kept" with scenarios {
   fans = """
-    f1,*I love Day6*
-    f2,@J-Hope
-    f3,✧˖°J-Hope°˖✧
-    f4,*X-Men3*
-    f5,*K팝Star*
-    f6,:D 소라
-    f7,^o^소라
-    f8,*U*
-    f9,민지^0^
+    f1,*I love Day6*,,
+    f2,@J-Hope,,
+    f3,✧˖°J-Hope°˖✧,,
+    f4,*X-Men3*,,
+    f5,*K팝Star*,,
+    f6,:D 소라,,
+    f7,^o^소라,,
+    f8,*U*,,
+    f9,민지^0^,,
     """
   expected = """
     Segment 1 of 1 (18.2 s)
@@ -736,13 +701,13 @@ test "a frame before a lone letter is skipped, and a face is kept" with scenario
       f9: 민지^0^  [no reading for ^0]
 
     """
-  with_stage_words(fans, "'I love Day6,아이러브데이식스,\n'K팝Star,케이팝스타,\n", () => {
-    expect run_command(reading_book) == CommandResult { stdout: expected }
-  })
+  more_words = "J-Hope,제이홉\nX-Men3,엑스맨쓰리\nU,유\n{silent_words}"
+  book = "nickname,reading,id\n'I love Day6,아이러브데이식스,\n'K팝Star,케이팝스타,\n"
+  expect_result(Inputs { fans, templates: calling, more_words, book }, printed(expected))
 }
 
 test "a name gets one added row, whatever its frame" with scenarios {
-  with_book("f1,J-Hope,,\nf2,*J-Hope*,,\nf3,@J-Hope,,\n", none, () => {
+  with_inputs(Inputs { fans: "f1,J-Hope,,\nf2,*J-Hope*,,\nf3,@J-Hope,,\n" }, () => {
     expect run_command(adding_queries).exit_code == 0
     expect read_file("names.csv") == "\u{feff}nickname,reading,id\n'J-Hope,,\n"
   })
@@ -759,15 +724,27 @@ test "a typed heart doesn't join a number across another decoration" with scenar
       f4: 민지<3.7  [no reading for 3.7]
 
     """
-  with_stage_words("f1,<3♡2NE1♡<3\nf2,<3~2NE1~<3\nf3,민지<3♡7\nf4,민지<3.7\n", "", () => {
-    write_file("templates.csv", "template\n\{name:으로/로} 결정\n")
-    expect run_command(files) == CommandResult { stdout: expected }
-  })
+  inputs = Inputs {
+    fans: "f1,<3♡2NE1♡<3,,\nf2,<3~2NE1~<3,,\nf3,민지<3♡7,,\nf4,민지<3.7,,\n",
+    templates: ",\{name:으로/로} 결정\n",
+    more_words: "2NE1,투애니원\n",
+  }
+
+  expect_result(inputs, printed(expected))
 }
 
 test "silent words at a name's ends don't hide the book's answer" with scenarios {
-  fans = "f1,Day6 ෆ\nf2,ෆ DAY6 ෆ♡\nf3,Day6 ෆ\nf4,Zxq ෆ\nf5,Qzx ෆ\nf6,ෆ\nf7,Day6ෆ\n"
-  names = """
+  fans = """
+    f1,Day6 ෆ,,
+    f2,ෆ DAY6 ෆ♡,,
+    f3,Day6 ෆ,,
+    f4,Zxq ෆ,,
+    f5,Qzx ෆ,,
+    f6,ෆ,,
+    f7,Day6ෆ,,
+    """
+  book = """
+    nickname,reading,id
     Day6,데이식스,
     Day6,데이육,f3
     Zxq,직스,
@@ -789,9 +766,8 @@ test "silent words at a name's ends don't hide the book's answer" with scenarios
       f7: Day6ෆ  [no reading for day6ෆ]
 
     """
-  with_stage_words(fans, names, () => {
-    expect run_command(reading_book) == CommandResult { stdout: expected }
-  })
+  inputs = Inputs { fans, templates: calling, more_words: silent_words, book }
+  expect_result(inputs, printed(expected))
 }
 
 test "the book reads any name with silent words at its ends as it does without them"
@@ -801,18 +777,19 @@ test "the book reads any name with silent words at its ends as it does without t
     "100",
   ]
   readings = "가나다라마바사아자차카".char_list()
-  var fans = "", rows = "", expected = List<Text>()
+  var fans = "", book = "nickname,reading,id\n", expected = List<Text>()
   for at, name in names {
-    rows.add("{name},{readings[at]},\n")
+    book.add("{name},{readings[at]},\n")
     for before in ["", "ෆ ", "♡ෆ♡_", ":D ෆ ", "^o^ "] {
       for after in ["", " ෆ", "_ෆ<3", " :D ★ෆ★"] {
-        fans.add("{expected.size},{before}{name}{after}\n")
+        fans.add("{expected.size},{before}{name}{after},,\n")
         expected.push("  {before}{name}{after}야 고마워  [{readings[at]}]")
       }
     }
   }
 
-  with_stage_words(fans, rows, () => {
+  more_words = "2NE1,투애니원\nU,유\n{silent_words}"
+  with_inputs(Inputs { fans, templates: calling, more_words, book }, () => {
     expect run_command(reading_book).stdout
         .lines()
         .filter(line => line.starts_with("  "))
@@ -830,14 +807,14 @@ test "a particle in one form is refused behind a typed heart or a silent word" w
     (`{name}~야호!`, `{name:아/야}`),
     (`"{name},이제 시작"`, `{name:이/가}`),
   )
-  accepted = "\{name}<3 아주 고마워\n\{name}ෆ 아주 고마워\n\{name}님ෆ 고마워\n"
-  with_stage_words("f1,소라\n", "", () => {
-    write_file("templates.csv", "template\n{accepted}{template}\n")
-    expect run_command(files) == refusal(
+  accepted = ",\{name}<3 아주 고마워\n,\{name}ෆ 아주 고마워\n,\{name}님ෆ 고마워\n"
+  expect_result(
+    Inputs { fans: "f1,소라,,\n", templates: "{accepted},{template}\n", more_words: silent_words },
+    refusal(
       "templates.csv: line 5: a particle after the name needs both forms, as in {slot}, "
         + "and an ordinary word needs a space before it"
-    )
-  })
+    ),
+  )
 }
 
 // Each silent word has a decoration at its end, since it would join the next one to make another
@@ -868,9 +845,13 @@ test "a particle in one form is refused just when no space or sound parts it fro
 ) with scenarios {
   between = pieces.filter_map(piece => piece)
   text = between.map(piece => "{piece.text}").join("")
-  with_stage_words("f1,소라\n", "", () => {
-    write_file("words.csv", "{stage_words}ㅠ.ㅠ,-\nT_T,-\n")
-    write_file("templates.csv", "template\n\{name}{text}아 고마워\n")
+  inputs = Inputs {
+    fans: "f1,소라,,\n",
+    templates: ",\{name}{text}아 고마워\n",
+    more_words: "{silent_words}ㅠ.ㅠ,-\nT_T,-\n",
+  }
+
+  with_inputs(inputs, () => {
     expect run_command(files).exit_code
       == if between.all(piece => piece.is_unspoken) { 1 } else { 0 }
   })
@@ -878,16 +859,16 @@ test "a particle in one form is refused just when no space or sound parts it fro
 
 test "a letter emoji or a keycap inside a name or a word makes it another" with scenarios {
   fans = """
-    f1,B🅰️T
-    f2,B🅾️T
-    f3,루나1️⃣호Fan
-    f4,루나2️⃣호Fan
-    f5,C🅰️T
-    f6,C🅾️T
-    f7,C#T
-    f8,B🅰️T1️⃣
+    f1,B🅰️T,,
+    f2,B🅾️T,,
+    f3,루나1️⃣호Fan,,
+    f4,루나2️⃣호Fan,,
+    f5,C🅰️T,,
+    f6,C🅾️T,,
+    f7,C#T,,
+    f8,B🅰️T1️⃣,,
     """
-  names = "'B🅰️T,배트,\n'B🅾️T,봇,\n'루나1️⃣호Fan,루나일호팬,\n"
+  book = "nickname,reading,id\n'B🅰️T,배트,\n'B🅾️T,봇,\n'루나1️⃣호Fan,루나일호팬,\n"
   expected = """
     Segment 1 of 1 (11.2 s)
       B🅰️T야 고마워  [배트]
@@ -902,10 +883,9 @@ test "a letter emoji or a keycap inside a name or a word makes it another" with 
       f7: C#T  [no reading for c#t]
 
     """
-  with_stage_words(fans, names, () => {
-    write_file("words.csv", "{stage_words}C🅰️T,캣\n")
+  with_inputs(Inputs { fans, templates: calling, more_words: "C🅰️T,캣\n", book }, () => {
     expect run_command(adding_queries) == added(3, expected)
-    expect read_file("names.csv") == "nickname,reading,id\n{names}'루나2️⃣호Fan,,\n'C🅾️T,,\n'C#T,,\n"
+    expect read_file("names.csv") == "{book}'루나2️⃣호Fan,,\n'C🅾️T,,\n'C#T,,\n"
   })
 }
 
@@ -919,17 +899,21 @@ test "a row that was cleared is skipped in every file, and the book keeps it" wi
     Names needing a pronunciation: 0
 
     """
-  names = "nickname,reading,id\n,,\n , ,\n "
-  with_book("", names, () => {
-    write_file("fans.csv", "id,nickname,kind\nf1,소라,\n,,\nf2,Luna,\n , ,\nf3,민지7,\n,,\n")
-    write_file("templates.csv", "kind,template\n,\n,\{name:아/야} 고마워\n,\n")
+  book = "nickname,reading,id\n,,\n , ,\n "
+  inputs = Inputs {
+    fans: "f1,소라,,\n,,,\nf2,Luna,,\n , ,,\nf3,민지7,,\n,,,\n",
+    templates: ",\n{calling},\n",
+    more_words: ",\n",
+    book,
+  }
+
+  with_inputs(inputs, () => {
     write_file("digits.csv", "written,reading\n,\n7,칠\n")
-    write_file("words.csv", "written,reading\nLuna,루나\n,\n")
-    expect run_command(files) == CommandResult { stdout: expected }
+    expect run_command(files) == printed(expected)
 
     write_file("fans.csv", "id,nickname\nf1,Zxq\nf2, \n")
     expect run_command(adding_queries).exit_code == 0
-    expect read_file("names.csv") == "{names}\n'Zxq,,\n' ,,\n"
+    expect read_file("names.csv") == "{book}\n'Zxq,,\n' ,,\n"
 
     write_file("fans.csv", "id,nickname,note\n,,\n{each(",소라,", ",,단골")}\n")
     expect run_command(files) == refusal("fans.csv: line 3: the fan has no id")
@@ -1178,7 +1162,7 @@ fn expect_model(people: [Person], timing: Timing) {
   with_example(() => {
     write_model_files(people)
     expect run_command("{files} --segment-seconds {timing.seconds} {pace}")
-      == CommandResult { stdout: expected_report(people, timing) }
+      == printed(expected_report(people, timing))
   })
 }
 
