@@ -1,23 +1,19 @@
 // These tests run the real main, and the real Python, on a simulated machine.
-import file_details
-import server/scenarios {
-  CommandResult, check_all_or_nothing, check_concurrent, main_host, read_file, run_command,
-  write_file,
-}
+import server/scenarios { CommandResult, read_file, run_command, write_file }
 
 const example: [(Str, [u8])] = embed "../example/"
 pub const files = "fans.csv --templates templates.csv --digits digits.csv --words words.csv"
-const reading_book = "{files} --names names.csv"
+pub const reading_book = "{files} --names names.csv"
 pub const adding_queries = "{reading_book} --add-queries"
 
 pub fn with_example(scene: fn()) { scenarios.run(main, autostart: false, files: example, scene) }
 
 const praising = ",\{name:이/가} 최고!\n"
-const calling = ",\{name:아/야} 고마워\n"
-const silent_words = "ෆ,-\nㅋㅋ,-\nㅠㅠ, - \nxx,-\n:D,-\n^o,-\n"
+pub const calling = ",\{name:아/야} 고마워\n"
+pub const silent_words = "ෆ,-\nㅋㅋ,-\nㅠㅠ, - \nxx,-\n:D,-\n^o,-\n"
 
 // All but the book are rows, which go below the headers that with_inputs writes.
-data Inputs {
+pub data Inputs {
   fans: Text,
   templates: Text = praising,
   more_words: Text = "",
@@ -26,7 +22,7 @@ data Inputs {
 
 const digit_rows = "0,공\n1,일\n2,이\n3,삼\n4,사\n6,육\n7,칠\n100,백\n1000,천\n1004,천사\n"
 
-fn with_inputs(inputs: Inputs, scene: fn()) {
+pub fn with_inputs(inputs: Inputs, scene: fn()) {
   scenarios.run(main, autostart: false, () => {
     write_file("fans.csv", "id,nickname,kind,reading\n{inputs.fans}")
     write_file("templates.csv", "kind,template\n{inputs.templates}")
@@ -38,14 +34,14 @@ fn with_inputs(inputs: Inputs, scene: fn()) {
 }
 
 // Runs the command once, with the book if there is one.
-fn expect_result(inputs: Inputs, expected: CommandResult) {
+pub fn expect_result(inputs: Inputs, expected: CommandResult) {
   command = if inputs.book is none { files } else { reading_book }
   with_inputs(inputs, () => expect run_command(command) == expected)
 }
 
 pub fn printed(stdout: Str) -> CommandResult { CommandResult { stdout } }
 
-fn refusal(message: Str) -> CommandResult {
+pub fn refusal(message: Str) -> CommandResult {
   CommandResult { exit_code: 1, stderr: "thanks: {message}\n" }
 }
 
@@ -265,259 +261,6 @@ test "a fan's second row can't have a mistyped kind or another nickname" with sc
   )
 }
 
-test "the book answers whole names, however they're typed" with scenarios {
-  fans = """
-    f1,민준ෆ,,
-    f2,★XXSHADOWXX♡,,
-    f3,ｘＸＳｈａｄｏｗＸｘ,,
-    f4,♡♡♡,,
-    f5,♡♡,,
-    f6,7살,,
-    f7,민지 7살,,
-    f8,DarkStar,,
-    """
-  book = """
-    nickname,reading,id
-    민준ෆ,민준,
-    xXShadowXx,섀도,
-    ♡♡♡,하트,
-    7살,일곱살,
-    Dark_Star,다크스타,
-    """
-  expected = """
-    Segment 1 of 1 (12.6 s)
-      민준ෆ이 최고!  [민준]
-      ★XXSHADOWXX♡가 최고!  [섀도]
-      ｘＸＳｈａｄｏｗＸｘ가 최고!  [섀도]
-      ♡♡♡가 최고!  [하트]
-      7살이 최고!  [일곱살]
-      민지 7살이 최고!  [민지 칠 살]
-
-    Names needing a pronunciation: 2
-      f5: ♡♡  [only decorations]
-      f8: DarkStar  [no reading for darkstar]
-
-    """
-  expect_result(Inputs { fans, book }, printed(expected))
-}
-
-test "a fan's reading outranks the book's rows, which outrank the tables" with scenarios {
-  fans = """
-    f1,Jean,,지안
-    f2,Jean♡,,
-    f3,Jean,,
-    f4,Jean,,
-    f5,Qwz,,
-    f6,Day6,,
-    f7,민준(본계),,
-    f8,Luna,,
-    """
-  book = """
-    nickname,reading,id
-    Jean,,
-    Jean,진,
-    Jean,제인,f1
-    jean,장,f2
-    Jean,,f4
-    Zxq,지큐,f5
-    Day6,데이식스,
-    DAY6★,데이식스,
-    민준(본계),민준,
-    Luna,,
-    """
-  expected = """
-    Segment 1 of 1 (13.8 s)
-      Jean이 최고!  [지안]
-      Jean♡이 최고!  [장]
-      Jean이 최고!  [진]
-      Jean이 최고!  [진]
-      Day6가 최고!  [데이식스]
-      민준(본계)이 최고!  [민준]
-      Luna가 최고!  [루나]
-
-    Names needing a pronunciation: 1
-      f5: Qwz  [no reading for qwz]
-
-    """
-  expect_result(Inputs { fans, book }, printed(expected))
-}
-
-test "a row with no nickname answers an empty one, and one for 2NE1 doesn't answer <32NE1"
-    with scenarios {
-  expected = """
-    Segment 1 of 1 (4.6 s)
-      이 최고!  [익명]
-      <32NE1이 최고!  [32ne 일]
-
-    Names needing a pronunciation: 0
-
-    """
-  book = "nickname,reading\n,익명\n2NE1,투애니원\n"
-  expect_result(Inputs { fans: "f1,,,\nf2,<32NE1,,\n", book }, printed(expected))
-}
-
-test "the book doesn't read a template's words" with scenarios {
-  with_inputs(Inputs { fans: "f1,민준,,\n", book: "nickname,reading\n최고,가장좋아\n" }, () => {
-    expect run_command(reading_book).stdout.starts_with("Segment 1 of 1 (2.0 s)\n  민준이 최고!\n")
-  })
-}
-
-test "a book that's missing or has a mistake is refused, even if no fan needs it" with scenarios {
-  with_inputs(Inputs { fans: "f1,민준,,\n" }, () => {
-    expect run_command(reading_book) == refusal("names.csv: no such file or folder")
-
-    write_file("names.csv", "nickname,reading,id\nZxq,지큐,\nZXQ♡,직,\n")
-    expect run_command(reading_book)
-      == refusal("names.csv: line 3: this name has a different reading on line 2")
-  })
-}
-
-test "a missing book is created with the queries, and a second run adds nothing" with scenarios {
-  fans = """
-    f1,Zxq♡,,
-    f2,민준,,
-    f3,ZXQ,,
-    f4,=Qwz=,,
-    f5,1-2,,
-    f6,"Kim, ""J""\",,
-    f7,♡♡♡,,
-    f8,,,
-    """
-  expected = """
-    Segment 1 of 1 (2.0 s)
-      민준이 최고!
-
-    Names needing a pronunciation: 7
-      f1: Zxq♡  [no reading for zxq]
-      f3: ZXQ  [no reading for zxq]
-      f4: =Qwz=  [no reading for qwz]
-      f5: 1-2  [no reading for 1-2]
-      f6: Kim, "J"  [no reading for j]
-      f7: ♡♡♡  [only decorations]
-      f8:   [only decorations]
-
-    """
-  created = """
-    \u{feff}nickname,reading,id
-    'Zxq♡,,
-    '=Qwz=,,
-    '1-2,,
-    "'Kim, ""J""\",,
-    '♡♡♡,,
-
-    """
-  with_inputs(Inputs { fans }, () => {
-    expect run_command(adding_queries) == added(5, expected)
-    expect read_file("names.csv") == created
-    expect run_command(reading_book) == printed(expected)
-    expect run_command(adding_queries) == added(0, expected)
-    expect read_file("names.csv") == created
-  })
-}
-
-test "a book that a spreadsheet saved is read, and added to in its own form" with scenarios {
-  fans = """
-    f1,ZXQ,,
-    f2,♡♡♡,,
-    f3,'♡',,
-    f4,1-2,,
-    f5,Qwz,,
-    """
-  expected = """
-    Segment 1 of 1 (8.0 s)
-      ZXQ가 최고!  [지큐]
-      ♡♡♡가 최고!  [하트]
-      '♡'이 최고!  [사랑]
-      1-2가 최고!  [원투]
-
-    Names needing a pronunciation: 1
-      f5: Qwz  [no reading for qwz]
-
-    """
-  book = "\u{feff}Reading,note,Nickname\r\n지큐,\"단골, 3월부터\",'Zxq♡\r\n"
-    + "하트,,'♡♡♡\r\n사랑,,''♡'\r\n,,\r\n원투,,'1-2"
-  with_inputs(Inputs { fans, book }, () => {
-    expect run_command(adding_queries) == added(1, expected)
-    expect read_file("names.csv") == "{book}\r\n,,'Qwz\r\n"
-  })
-}
-
-test "a missing book is created even if there are no queries" with scenarios {
-  with_inputs(Inputs { fans: "f1,민준,,\n" }, () => {
-    expect run_command(adding_queries) == added(0, run_command(files).stdout)
-    expect read_file("names.csv") == "\u{feff}nickname,reading,id\n"
-  })
-}
-
-test "--add-queries needs --names" with scenarios {
-  with_inputs(Inputs { fans: "f1,Zxq,,\n" }, () => {
-    refused = run_command("{files} --add-queries")
-    expect refused.exit_code == 2 and refused.stdout == ""
-    expect refused.stderr.contains("--add-queries needs --names")
-  })
-}
-
-test "a mistake in any file leaves the book untouched, or uncreated" with scenarios {
-  book: Text? = each(none, "nickname,reading\n")
-  (file, text) = each(
-    ("fans.csv", "id,nickname\n1,Zxq\n1,Qwz\n"),
-    ("templates.csv", "template\n고마워\n"),
-    ("digits.csv", "written,reading\n7,seven\n"),
-    ("words.csv", "written,reading\n7,칠\n"),
-    ("names.csv", "nickname,reading\nQwz,qwz\n"),
-    ("names.csv", ""),
-  )
-  with_inputs(Inputs { fans: "f1,Zxq,,\n", book }, () => {
-    write_file(file, text)
-    (before, refused) = (read_file("names.csv"), run_command(adding_queries))
-    expect refused.exit_code == 1 and refused.stdout == ""
-    expect refused.stderr.starts_with("thanks: {file}: line ")
-    expect read_file("names.csv") == before
-  })
-}
-
-test "a book that can't be saved stays as it was, and no script is printed" with scenarios {
-  book: Text? = each(none, "nickname,reading\nQwz,큐\n")
-  with_inputs(Inputs { fans: "f1,Zxq,,\n", book }, () => {
-    main_host().edit_disk((edit disk) => disk.free_bytes = 0)
-    expect run_command(adding_queries)
-      == CommandResult { exit_code: 3, stderr: "thanks: can't save names.csv: the disk is full\n" }
-    expect read_file("names.csv") == book
-  })
-}
-
-test "a read-only book is refused only if it needs a row" with scenarios {
-  (book, exit_code) = each(("nickname,reading\nZxq,\n", 0), ("nickname,reading\nQwz,\n", 3))
-  with_inputs(Inputs { fans: "f1,Zxq,,\n", book }, () => {
-    main_host().edit_disk((edit disk) => {
-      with Fs, Disk, FileInfo, FileControl = edit disk {
-        file_details.chmod(each("names.csv", "."), 0o555)
-      }
-    })
-
-    expect run_command(adding_queries).exit_code == exit_code
-    expect read_file("names.csv") == book
-  })
-}
-
-test "two runs at once neither lose nor double a row" with scenarios {
-  set_time_limit(120s)
-  book: Text? = each(none, "nickname,reading\nQwz,큐")
-  with_inputs(Inputs { fans: "f1,Zxq,,\nf2,Jean,,\n", book }, () => {
-    write_file("others.csv", "id,nickname\ng1,ZXQ♡\ng2,♡♡\n")
-    check_concurrent(adding_queries, adding_queries.replace("fans.csv", "others.csv"))
-  })
-}
-
-test "whatever fails, the book is the old one or has all of its new rows" with scenarios {
-  set_time_limit(120s)
-  book: Text? = each(none, "nickname,reading\nQwz,큐")
-  with_inputs(
-    Inputs { fans: "f1,Zxq,,\nf2,Jean,,\n", book },
-    () => check_all_or_nothing(adding_queries),
-  )
-}
-
 test "a time that's out of range is refused" with scenarios {
   option = each("--segment-seconds 0", "--syllable-ms 0", "--pause-ms -1")
   with_example(() => expect run_command("{files} {option}").exit_code == 2)
@@ -612,26 +355,6 @@ test "a silent word in a template takes no time, and gives no cue" with scenario
   })
 }
 
-test "a fan's reading and the book outrank a silent word" with scenarios {
-  fans = """
-    f1,민준ㅋㅋ,,민준 크크
-    f2,소라ㅠㅠ,,
-    f3,토끼ㅠㅠ,,
-    """
-  expected = """
-    Segment 1 of 1 (7.4 s)
-      민준ㅋㅋ야 고마워  [민준크크]
-      소라ㅠㅠ아 고마워  [소라엉엉]
-      토끼ㅠㅠ야 고마워  [토끼]
-
-    Names needing a pronunciation: 0
-
-    """
-  book = "nickname,reading,id\n'소라ㅠㅠ,소라 엉엉,\n'토끼ㅠㅠ,,\n"
-  inputs = Inputs { fans, templates: calling, more_words: silent_words, book }
-  expect_result(inputs, printed(expected))
-}
-
 test "a reading of - is refused in any other file, or beside a spoken one" with scenarios {
   not_hangul = "line 2: a reading must be whole Hangul syllables"
   both_ways = "written,reading\n{silent_words}ㅋㅋ,크크\n"
@@ -645,31 +368,6 @@ test "a reading of - is refused in any other file, or beside a spoken one" with 
     write_file(file, text)
     command = if file == "names.csv" { reading_book } else { files }
     expect run_command(command) == refusal("{file}: {message}")
-  })
-}
-
-test "a name of silent words alone is queried, until the book answers it" with scenarios {
-  queried = """
-    Names needing a pronunciation: 2
-      f1: ෆ  [only decorations]
-      f2: Zxq ෆ  [no reading for zxq]
-
-    """
-  answered = """
-    Segment 1 of 1 (4.4 s)
-      ෆ야 고마워  [하트]
-      Zxq ෆ야 고마워  [지큐]
-
-    Names needing a pronunciation: 0
-
-    """
-  fans = "f1,ෆ,,\nf2,Zxq ෆ,,\n"
-  with_inputs(Inputs { fans, templates: calling, more_words: silent_words }, () => {
-    expect run_command(adding_queries) == added(2, queried)
-    expect read_file("names.csv") == "\u{feff}nickname,reading,id\n'ෆ,,\n'Zxq ෆ,,\n"
-
-    write_file("names.csv", "nickname,reading,id\n'ෆ,하트,\n'Zxq ෆ,지큐,\n")
-    expect run_command(adding_queries) == added(0, answered)
   })
 }
 
@@ -705,13 +403,6 @@ test "a frame before a lone letter is skipped, and a face is kept" with scenario
   expect_result(Inputs { fans, templates: calling, more_words, book }, printed(expected))
 }
 
-test "a name gets one added row, whatever its frame" with scenarios {
-  with_inputs(Inputs { fans: "f1,J-Hope,,\nf2,*J-Hope*,,\nf3,@J-Hope,,\n" }, () => {
-    expect run_command(adding_queries).exit_code == 0
-    expect read_file("names.csv") == "\u{feff}nickname,reading,id\n'J-Hope,,\n"
-  })
-}
-
 test "a typed heart doesn't join a number across another decoration" with scenarios {
   expected = """
     Segment 1 of 1 (7.4 s)
@@ -730,71 +421,6 @@ test "a typed heart doesn't join a number across another decoration" with scenar
   }
 
   expect_result(inputs, printed(expected))
-}
-
-test "silent words at a name's ends don't hide the book's answer" with scenarios {
-  fans = """
-    f1,Day6 ෆ,,
-    f2,ෆ DAY6 ෆ♡,,
-    f3,Day6 ෆ,,
-    f4,Zxq ෆ,,
-    f5,Qzx ෆ,,
-    f6,ෆ,,
-    f7,Day6ෆ,,
-    """
-  book = """
-    nickname,reading,id
-    Day6,데이식스,
-    Day6,데이육,f3
-    Zxq,직스,
-    Zxq ෆ,직스짱,
-    Qzx ෆ,,
-    Qzx,큐즈,
-    ,익명,
-    """
-  expected = """
-    Segment 1 of 1 (12.2 s)
-      Day6 ෆ야 고마워  [데이식스]
-      ෆ DAY6 ෆ♡야 고마워  [데이식스]
-      Day6 ෆ아 고마워  [데이육]
-      Zxq ෆ아 고마워  [직스짱]
-      Qzx ෆ야 고마워  [큐즈]
-
-    Names needing a pronunciation: 2
-      f6: ෆ  [only decorations]
-      f7: Day6ෆ  [no reading for day6ෆ]
-
-    """
-  inputs = Inputs { fans, templates: calling, more_words: silent_words, book }
-  expect_result(inputs, printed(expected))
-}
-
-test "the book reads any name with silent words at its ends as it does without them"
-    with scenarios {
-  names: List<Text> = [
-    "Day6", "Zxq", "소라", "7살", "Zxq ෆ Luna", "*I love Day6*", "<3♡2NE1", "*U*", "U", "$100",
-    "100",
-  ]
-  readings = "가나다라마바사아자차카".char_list()
-  var fans = "", book = "nickname,reading,id\n", expected = List<Text>()
-  for at, name in names {
-    book.add("{name},{readings[at]},\n")
-    for before in ["", "ෆ ", "♡ෆ♡_", ":D ෆ ", "^o^ "] {
-      for after in ["", " ෆ", "_ෆ<3", " :D ★ෆ★"] {
-        fans.add("{expected.size},{before}{name}{after},,\n")
-        expected.push("  {before}{name}{after}야 고마워  [{readings[at]}]")
-      }
-    }
-  }
-
-  more_words = "2NE1,투애니원\nU,유\n{silent_words}"
-  with_inputs(Inputs { fans, templates: calling, more_words, book }, () => {
-    expect run_command(reading_book).stdout
-        .lines()
-        .filter(line => line.starts_with("  "))
-        .join("\n")
-      == expected.join("\n")
-  })
 }
 
 test "a particle in one form is refused behind a typed heart or a silent word" with scenarios {
