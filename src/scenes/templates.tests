@@ -1,0 +1,62 @@
+// Runs the command on templates with particles.
+import server/scenarios { run_command }
+import /src/main { Inputs, expect_result, files, refusal, silent_words, with_inputs }
+
+test "a particle in one form is refused behind a typed heart or a silent word" with scenarios {
+  (template, slot) = each(
+    (`{name}<3아 고마워`, `{name:아/야}`),
+    (`{name}</3이 왔다`, `{name:이/가}`),
+    (`{name}ෆ아 고마워`, `{name:아/야}`),
+    (`{name}♡ෆ아 고마워`, `{name:아/야}`),
+    (`{name}~야호!`, `{name:아/야}`),
+    (`"{name},이제 시작"`, `{name:이/가}`),
+  )
+  accepted = ",\{name}<3 아주 고마워\n,\{name}ෆ 아주 고마워\n,\{name}님ෆ 고마워\n"
+  expect_result(
+    Inputs { fans: "f1,소라,,\n", templates: "{accepted},{template}\n", more_words: silent_words },
+    refusal(
+      "templates.csv: line 5: a particle after the name needs both forms, as in {slot}, "
+        + "and an ordinary word needs a space before it"
+    ),
+  )
+}
+
+// Each silent word has a decoration at its end, since it would join the next one to make another
+// word.
+table Between  | text: Str  | is_unspoken: Bool {
+  heart        | "♡"        | true
+  typed        | "<3"       | true
+  broken       | "</33"     | true
+  keycap       | "1️⃣"       | true
+  letter_emoji | "ℹ️"       | true
+  underscore   | "_"        | true
+  invisible    | "\u{200b}" | true
+  silent       | "ෆ~"       | true
+  bracketed    | "(ෆ)"      | true
+  dotted       | "ㅠ.ㅠ♡"   | true
+  face         | ":D!"      | true
+  crying       | "T_T♡"     | true
+  space        | " "        | false
+  filler       | "\u{3164}" | false
+  listed       | "Luna♡"    | false
+  unlisted     | "ෆෆ♡"      | false
+  number       | "7♡"       | false
+  hangul       | "님"       | false
+}
+
+test "a particle in one form is refused just when no space or sound parts it from the name" (
+  pieces: [Between?; 4],
+) with scenarios {
+  between = pieces.filter_map(piece => piece)
+  text = between.map(piece => "{piece.text}").join("")
+  inputs = Inputs {
+    fans: "f1,소라,,\n",
+    templates: ",\{name}{text}아 고마워\n",
+    more_words: "{silent_words}ㅠ.ㅠ,-\nT_T,-\n",
+  }
+
+  with_inputs(inputs, () => {
+    expect run_command(files).exit_code
+      == if between.all(piece => piece.is_unspoken) { 1 } else { 0 }
+  })
+}
