@@ -81,6 +81,33 @@ test "an empty list makes an empty script" with scenarios {
   })
 }
 
+test "a segment may be exactly full, and a line that's too long has its own" with scenarios {
+  fans = """
+    f1,별,,
+    f2,해,,
+    f3,우리집강아지는복슬강아지,,
+    f4,소라,,
+    """
+  expected = """
+    Segment 1 of 3 (3.0 s)
+      별아 안녕
+      해야 안녕
+
+    Segment 2 of 3 (4.3 s, over the limit)
+      우리집강아지는복슬강아지야 안녕
+
+    Segment 3 of 3 (1.8 s)
+      소라야 안녕
+
+    Names needing a pronunciation: 0
+
+    """
+  with_inputs(Inputs { fans, templates: ",\{name:아/야} 안녕\n" }, () => {
+    expect run_command("{files} --segment-seconds 3 --syllable-ms 250 --pause-ms 500")
+      == printed(expected)
+  })
+}
+
 test "a line that's a millisecond too long is marked" with scenarios {
   with_example(() => {
     write_file("fans.csv", "id,nickname\n1,별\n")

@@ -86,8 +86,15 @@ test "a book that a spreadsheet saved is read, and added to in its own form" wit
 }
 
 test "a name gets one added row, whatever its frame" with scenarios {
+  expected = """
+    Names needing a pronunciation: 3
+      f1: J-Hope  [no reading for j-hope]
+      f2: *J-Hope*  [no reading for j-hope]
+      f3: @J-Hope  [no reading for j-hope]
+
+    """
   with_inputs(Inputs { fans: "f1,J-Hope,,\nf2,*J-Hope*,,\nf3,@J-Hope,,\n" }, () => {
-    expect run_command(adding_queries).exit_code == 0
+    expect run_command(adding_queries) == added(1, expected)
     expect read_file("names.csv") == "\u{feff}nickname,reading,id\n'J-Hope,,\n"
   })
 }

@@ -158,6 +158,27 @@ test "silent words at a name's ends don't hide the book's answer" with scenarios
   expect_result(inputs, printed(expected))
 }
 
+test "a silent word after a face makes its eyes a frame" with scenarios {
+  expected = """
+    Segment 1 of 1 (9.2 s)
+      =D ෆ야 고마워  [디]
+      =D아 고마워  [웃음]
+      ෆ7살아 고마워  [일곱살]
+      민준ෆෆ아 고마워
+
+    Names needing a pronunciation: 0
+
+    """
+  inputs = Inputs {
+    fans: "f1,=D ෆ,,\nf2,=D,,\nf3,ෆ7살,,\nf4,민준,gift,\n",
+    templates: "{calling}gift,\{name}ෆෆ아 고마워\n",
+    more_words: silent_words,
+    book: "nickname,reading\nD,디\n'=D,웃음\n7살,일곱살\n",
+  }
+
+  expect_result(inputs, printed(expected))
+}
+
 test "the book reads any name with silent words at its ends as it does without them"
     with scenarios {
   names: List<Text> = [

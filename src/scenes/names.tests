@@ -1,7 +1,60 @@
-// Runs the command on names with blanks, frames, hearts, faces and emoji.
-import server/scenarios { read_file, run_command }
+// Runs the command on names with numbers, fonts, blanks, frames, hearts, faces and emoji.
+import server/scenarios { read_file, run_command, write_file }
 import /src/main {
-  Inputs, added, adding_queries, calling, expect_result, printed, silent_words, with_inputs,
+  Inputs, added, adding_queries, calling, expect_result, files, printed, refusal, silent_words,
+  with_inputs,
+}
+
+test "a number is read by its own entry, as a round one, or a digit at a time" with scenarios {
+  fans = """
+    f1,민지1004,,
+    f2,민지2000,,
+    f3,민지0412,,
+    f4,Luna7,,
+    f5,"민지1,000",,
+    f6,민지20,,
+    f7,민지75,,
+    f8,민지3.10,,
+    """
+  expected = """
+    Segment 1 of 1 (13.0 s)
+      민지1004야 고마워  [민지 천사]
+      민지2000아 고마워  [민지 이천]
+      민지0412야 고마워  [민지 공사일이]
+      Luna7아 고마워  [루나 칠]
+      민지1,000아 고마워  [민지 천]
+
+    Names needing a pronunciation: 3
+      f6: 민지20  [no reading for 20]
+      f7: 민지75  [no reading for 75]
+      f8: 민지3.10  [no reading for 3.10]
+
+    """
+  expect_result(
+    Inputs { fans, templates: calling, more_words: "\"1,000\",천\n" },
+    printed(expected),
+  )
+}
+
+test "a word is the same in any width or font, and another with an accent" with scenarios {
+  saved_by_spreadsheet = "\u{feff}Nickname,note, ID\r\nＬＵＮＡ,,f1\r\n𝓛𝓾𝓷𝓪,단골,f2\r\n"
+    + "\u{1107}\u{1167}\u{11af},,f3\r\nZxq공주,,f4\r\nLuná,,f5\r\n민지②,,f6\r\n"
+  expected = """
+    Segment 1 of 1 (9.2 s)
+      ＬＵＮＡ야 고마워  [루나]
+      𝓛𝓾𝓷𝓪야 고마워  [루나]
+      \u{1107}\u{1167}\u{11af}아 고마워
+      Zxq공주야 고마워
+
+    Names needing a pronunciation: 2
+      f5: Luná  [no reading for luná]
+      f6: 민지②  [no reading for ②]
+
+    """
+  with_inputs(Inputs { fans: "", templates: calling }, () => {
+    write_file("fans.csv", saved_by_spreadsheet)
+    expect run_command(files) == printed(expected)
+  })
 }
 
 test "a name that's padded with a filler is read as with a space, and printed as submitted"
@@ -108,6 +161,34 @@ test "a frame before a lone letter is skipped, and a face is kept" with scenario
   more_words = "J-Hope,제이홉\nX-Men3,엑스맨쓰리\nU,유\n{silent_words}"
   book = "nickname,reading,id\n'I love Day6,아이러브데이식스,\n'K팝Star,케이팝스타,\n"
   expect_result(Inputs { fans, templates: calling, more_words, book }, printed(expected))
+}
+
+test "the words table lists a face as its query spells it, and a space hides one" with scenarios {
+  fans = """
+    f1,소라^0^,,
+    f2,소라^ 0 ^,,
+    f3,소라^^ㅎ,,
+    """
+  expected = """
+    Segment 1 of 1 (4.6 s)
+      소라^0^야 고마워  [소라]
+      소라^ 0 ^아 고마워  [소라 공]
+
+    Names needing a pronunciation: 1
+      f3: 소라^^ㅎ  [no reading for ^ㅎ]
+
+    """
+  expect_result(Inputs { fans, templates: calling, more_words: "^0,-\nㅎ,-\n" }, printed(expected))
+}
+
+test "the words table refuses a face with more than its query spells" with scenarios {
+  expect_result(
+    Inputs { fans: "f1,소라^0^,,\n", more_words: "^0^,-\n" },
+    refusal(
+      `words.csv: line 4: "^0^" must be one foreign word, `
+        + "with no Hangul, spaces or decorations around it"
+    ),
+  )
 }
 
 test "a typed heart before a word is skipped, and a blank Braille pattern is a space"

@@ -1,6 +1,40 @@
 // Runs the command on templates with particles.
 import server/scenarios { run_command }
-import /src/main { Inputs, expect_result, files, refusal, silent_words, with_inputs }
+import /src/main { Inputs, expect_result, files, printed, refusal, silent_words, with_inputs }
+
+test "fans take the templates in turn, even one who's queried" with scenarios {
+  fans = """
+    f1,하늘,,
+    f2,민준,,
+    f3,Zxq,,
+    f4,소라,,
+    f5,소라,,
+    f6,소라,,
+    f7,하늘,,
+    f8,민준,,
+    """
+  templates = """
+    ,\{name:와/과} 함께
+    ,\{name:이/}가 왔네
+    ,\{name:이에요/예요}
+    ,\{name:은/는} 최고
+    """
+  expected = """
+    Segment 1 of 1 (14.2 s)
+      하늘과 함께
+      민준이가 왔네
+      소라는 최고
+      소라와 함께
+      소라가 왔네
+      하늘이에요
+      민준은 최고
+
+    Names needing a pronunciation: 1
+      f3: Zxq  [no reading for zxq]
+
+    """
+  expect_result(Inputs { fans, templates }, printed(expected))
+}
 
 test "a particle in one form is refused behind a typed heart or a silent word" with scenarios {
   (template, slot) = each(
