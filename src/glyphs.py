@@ -6,6 +6,8 @@ from stet import Ending, Glyph, Kind
 
 FINAL_RIEUL = "\N{HANGUL JONGSEONG RIEUL}"
 
+DECORATIONS = (Kind.gap, Kind.ornament)
+
 # Keycaps such as 1️⃣, and the few other emoji that Unicode builds on a digit or a letter.
 LETTERED_EMOJI = re.compile(
     "([0-9#*]\ufe0f?\u20e3|[\u2139\u24c2\u3297\u3299\U0001f170\U0001f171\U0001f17e\U0001f17f]\ufe0f)"
@@ -38,28 +40,27 @@ EMOJI_BLOCKS = re.compile("[\U0001f000-\U0001faff]")
 
 # What follows is searched for in the glyphs' plain text, as searched_text gives it.
 WORD_PART = r"[^\W_가-힣]"
-HEART = "</?3+"
-HEART_BEFORE_LETTER = re.compile(f"{HEART}(?![0-9])(?={WORD_PART})")
+TYPED_HEART = "</?3+"
 MOUTH = "[03a-zα-ωа-яㄱ-ㅣ]"
 EYES = "(?:[:;=^>*+@°•・˘´≧]|-_-)[-_']?"  # with or without a nose
+FACE_LIKE_HEART = "<3>"
 FACES = [
-    f"<3>|-{MOUTH}-|~{MOUTH}~",  # These need both sides, or -3 would be a face.
+    f"{FACE_LIKE_HEART}|-{MOUTH}-|~{MOUTH}~",  # These need both sides, or -3 would be a face.
     f"{EYES}{MOUTH}",  # :D, ^0^ and >_o
     f"(?<!{WORD_PART})(?:(?P<eye>{MOUTH})_+(?P=eye)|[0o](?:_|(?![03]){MOUTH})[0o])",  # T_T and 0ㅅ0
 ]
-
-# Eyes that could be a frame, as in *I love Day6*. Those of :D and ^o^ couldn't.
-FRAME = re.compile(f"{EYES}(?<=(?P<side>[^:;]))(?=[a-z](?!(?P=side)))")
 
 # These signs are spoken next to a number, and are decorations anywhere else.
 CURRENCIES = "".join(char for char in map(chr, range(0x20000)) if unicodedata.category(char) == "Sc")
 AMOUNTS = [f"[0-9][{CURRENCIES}°]", f"[{CURRENCIES}°][0-9]+(?:[.,][0-9]+)*"]
 
 # This leaves alone a word that goes on, as in :Luna, and a number, as in :3.10.
-ENDS_HERE = rf"(?!{WORD_PART}|(?:(?!{HEART})[^\w\s])*[0-9])"
+ENDS_HERE = rf"(?!{WORD_PART}|(?:(?!{TYPED_HEART})[^\w\s])*[0-9])"
+
+FACE_OR_AMOUNT = re.compile(f"(?:{'|'.join(FACES + AMOUNTS)}){ENDS_HERE}")
 
 # A heart's 3 joins a number only directly, as in <32, or as in <3.7 and <3,000.
-COMPOUND = re.compile(f"(?:{'|'.join(FACES + AMOUNTS)}){ENDS_HERE}|(?P<heart>{HEART})(?![.,]?[0-9])")
+HEART = re.compile(f"(?!{FACE_LIKE_HEART}{ENDS_HERE}){TYPED_HEART}(?![.,]?[0-9])")
 
 
 def syllable_ending(syllable):
@@ -121,10 +122,6 @@ def emoji_glyph(emoji):
     return Glyph(Kind.ornament, emoji[0] + "\ufe0f" + emoji[1:].removeprefix("\ufe0f"))
 
 
-def set_kind(glyphs, found, kind):
-    glyphs[found.start() : found.end()] = [Glyph(kind, char) for char in found[0]]
-
-
 def lone_glyphs(text):
     """These take no account of hearts, faces or amounts."""
     glyphs = []
@@ -143,36 +140,58 @@ def searched_text(glyphs):
     return "".join([glyph.text if len(glyph.text) == 1 else "#" for glyph in glyphs])
 
 
-def with_compounds(lone):
-    glyphs = list(lone)
+def set_kind(glyphs, start, text, kind):
+    for at, char in enumerate(text, start):
+        glyphs[at] = Glyph(kind, char)
 
-    # These hearts are hidden from the next search, where the 3 of <3T_T would keep T_T from being a face.
-    def hide_heart(found):
-        set_kind(glyphs, found, Kind.ornament)
-        return "♡" * len(found[0])
 
-    plain = HEART_BEFORE_LETTER.sub(hide_heart, searched_text(glyphs))
+def mark_hearts(glyphs, searched):
+    """Makes each typed heart a decoration, and returns the spans that are left around them."""
+    spans, start = [], 0
+    while heart := HEART.search(searched, start):
+        set_kind(glyphs, heart.start(), heart[0], Kind.ornament)
+        spans.append((start, heart.start()))
+        start = heart.end()
+    spans.append((start, len(searched)))
+    return spans
 
-    # A heart is skipped. A face or an amount is one word, so that no part of it is read alone.
-    for found in COMPOUND.finditer(plain):
-        set_kind(glyphs, found, Kind.ornament if found["heart"] else Kind.letter)
+
+def frame_size(glyphs):
+    """The symbols that open a name are a frame if a Latin letter comes next, as in *I love Day6*."""
+    size = 0
+    while size < len(glyphs) and glyphs[size].kind in DECORATIONS:
+        size += 1
+    if not (0 < size < len(glyphs) and "a" <= glyphs[size].text <= "z"):
+        return 0
+
+    # They may be a face's eyes instead: in =D♡, in :D 소라 and in ^o^소라.
+    last_symbol, rest = glyphs[size - 1].text, glyphs[size + 1 :]
+    if all(glyph.kind in DECORATIONS for glyph in rest):
+        return 0
+    if last_symbol in (":", ";") or last_symbol == rest[0].text:
+        return 0
+    return size
+
+
+def glyphs_of(text, may_have_frame):
+    glyphs = lone_glyphs(text)
+    searched = searched_text(glyphs)
+    spans = mark_hearts(glyphs, searched)
+    frame = frame_size(glyphs) if may_have_frame else 0
+
+    # A face or an amount is one word, so that no part of it is read alone. Each span is searched by
+    # itself, or the 3 of <3T_T would keep T_T from being a face.
+    for start, end in spans:
+        if start < frame:
+            start = frame
+        for found in FACE_OR_AMOUNT.finditer(searched[start:end]):
+            set_kind(glyphs, start + found.start(), found[0], Kind.letter)
     return glyphs
-
-
-def are_decorations(glyphs):
-    return all(glyph.kind in (Kind.gap, Kind.ornament) for glyph in glyphs)
-
-
-def of_fragment(text):
-    return with_compounds(lone_glyphs(text))
 
 
 def of(text):
-    lone = lone_glyphs(text)
-    glyphs = with_compounds(lone)
-    if frame := FRAME.search(searched_text(glyphs)):
-        start, letter = frame.span()
-        if are_decorations(glyphs[:start]) and not are_decorations(glyphs[letter + 1 :]):
-            # The rest is searched again, since the letter may begin a face of its own, as in *T_T*.
-            glyphs[start:] = lone[start:letter] + with_compounds(lone[letter:])
-    return glyphs
+    return glyphs_of(text, may_have_frame=True)
+
+
+def of_fragment(text):
+    return glyphs_of(text, may_have_frame=False)
