@@ -31,7 +31,10 @@ fn Entry.of(row: Row, line: Int) -> Entry {
   nickname = row.nickname.strip_prefix("'") else row.nickname
   reading = unicode.trim(row.reading)
   Entry {
-    owner: Owner { name: Name.of(nickname, Glyphs.of(nickname)), id: unicode.trim(row.id) },
+    owner: Owner {
+      name: Name.of(nickname, Glyphs.of_nickname(nickname)),
+      id: unicode.trim(row.id),
+    },
     reading: if reading.is_empty() { none } else { tables.parse_reading(reading, line) },
     line,
   }
@@ -112,7 +115,7 @@ spec fn Book.whole_reading(self, fan: Fan) -> Reading? {
 // Only if nothing answers the whole name is the book asked for the shortened one.
 spec fn Book.is_due(self, reading: Reading?, fan: Fan, pronunciations: Tables) -> Bool {
   if @whole_reading(fan) is none and shortened(fan.glyphs, pronunciations) is some(short) {
-    any Glyphs.of(asked) returned glyphs {
+    any Glyphs.of_nickname(asked) returned glyphs {
       asked == short and reading == @row_reading(Name.of(short, glyphs), fan.id)
     }
   } else {
@@ -185,7 +188,7 @@ fn Book.reading_for(self, fan: Fan, pronunciations: Tables) -> Reading? {
 
   // The rest is read afresh, since the @ of "ෆ @J-Hope" is only a frame once it opens the name.
   short = try shortened(fan.glyphs, pronunciations)
-  @reading(Name.of(short, Glyphs.of(short)), fan.id)
+  @reading(Name.of(short, Glyphs.of_nickname(short)), fan.id)
 }
 
 fn Book.reading(self, name: Name, id: Str) -> Reading? {

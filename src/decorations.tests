@@ -52,14 +52,14 @@ const sides: List<Text> =
 
 // The cue and the timing mustn't change either.
 fn reads_alike(tables: Tables, name: Str, decorated: Str) -> Bool {
-  (plain, fancy) = (Glyphs.of(name), Glyphs.of(decorated))
+  (plain, fancy) = (Glyphs.of_nickname(name), Glyphs.of_nickname(decorated))
   tables.final_sound(fancy) == tables.final_sound(plain)
     and tables.speech(fancy) == tables.speech(plain)
 }
 
 // Faces and amounts are told from the plain text, which spellings.tests checks, and never from the
 // kinds that the code gives it.
-fn plain_text(text: Str) -> Text { words.text_of(Glyphs.of(text)) }
+fn plain_text(text: Str) -> Text { words.text_of(Glyphs.of_nickname(text)) }
 
 fn is_mouth(char: Char) -> Bool {
   char is '0' | '3' | 'a'..='z' | 'α'..='ω' | 'а'..='я' | 'ㄱ'..='ㅣ'
@@ -85,12 +85,12 @@ fn completions(name: Str) -> Set<Text> {
 // Returns the decorations that are handled wrongly after the name. One that completes a face or an
 // amount has to be queried, since the sample tables list none. Any other has to change nothing.
 fn misread_closings(tables: Tables, name: Str, closings: [Text]) -> List<Text> {
-  (plain, completing) = (Glyphs.of(name), completions(name))
+  (plain, completing) = (Glyphs.of_nickname(name), completions(name))
   (sound, speech) = (tables.final_sound(plain), tables.speech(plain))
   closings.filter(closing => {
-    fancy = Glyphs.of(name + closing)
+    fancy = Glyphs.of_nickname(name + closing)
     if not completing.is_empty()
-        and Glyphs.of(closing).first() is some(first)
+        and Glyphs.of_nickname(closing).first() is some(first)
         and completing.has(first.text) {
       return tables.final_sound(fancy) is not :unlisted(_)
     }
@@ -186,7 +186,7 @@ fn misread_frames(
 ) -> List<Text> {
   opened = start + opening + name
   is_right = if opens_face_or_amount(opening, name) {
-    tables.final_sound(Glyphs.of(opened)) is :unlisted(_)
+    tables.final_sound(Glyphs.of_nickname(opened)) is :unlisted(_)
   } else {
     reads_alike(tables, start + name, opened)
   }
@@ -226,7 +226,9 @@ test "no decoration on both sides changes how a name is read" {
 }
 
 // This is what the book compares, and all that the tables are given to read.
-fn name_within(text: Str) -> List<Glyph> { copy words.without_outer_decorations(Glyphs.of(text)) }
+fn name_within(text: Str) -> List<Glyph> {
+  copy words.without_outer_decorations(Glyphs.of_nickname(text))
+}
 
 fn openings() -> List<Text> {
   faces = eyes.words().list().flat_map(eye => ["", "-", "_", "'"].map(nose => eye + nose))
@@ -272,7 +274,7 @@ test "eyes that are no frame stay in their face" {
         ("", "ㅅ", " 소라"),
       ] {
         name = start + left + mouth + rest
-        found = words.split(Glyphs.of(name)).map(word => words.text_of(word))
+        found = words.split(Glyphs.of_nickname(name)).map(word => words.text_of(word))
         expect (name, found.has(left + mouth)) == (name, true)
       }
     }
@@ -302,17 +304,18 @@ const emoji_letters: List<Text> = ["ℹ", "Ⓜ", "㊗", "㊙", "🅰", "🅱", "
 test "a mark that makes the last character an emoji makes it a decoration" {
   tables = samples.tables()
   letter = each(emoji_letters)
-  expect tables.final_sound(Glyphs.of("민지{letter}")) is :unlisted(_)
-  expect tables.final_sound(Glyphs.of("민지{letter}\u{fe0f}")) == :known(:vowel)
-  expect tables.final_sound(Glyphs.of("민지7\u{fe0f}")) == :known(:rieul)
-  expect tables.final_sound(Glyphs.of("민지7\u{fe0f}\u{20e3}")) == :known(:vowel)
+  expect tables.final_sound(Glyphs.of_nickname("민지{letter}")) is :unlisted(_)
+  expect tables.final_sound(Glyphs.of_nickname("민지{letter}\u{fe0f}")) == :known(:vowel)
+  expect tables.final_sound(Glyphs.of_nickname("민지7\u{fe0f}")) == :known(:rieul)
+  expect tables.final_sound(Glyphs.of_nickname("민지7\u{fe0f}\u{20e3}")) == :known(:vowel)
 }
 
 test "an accent is part of the letter before it" {
   tables = samples.tables()
   mark = each("\u{301}", "\u{331}")
-  expect tables.final_sound(Glyphs.of("Moon{mark}")) is :unlisted(_)
-  expect tables.final_sound(Glyphs.of("{each("민준", "Moon♡", "3")}{mark}")) == :known(:consonant)
+  expect tables.final_sound(Glyphs.of_nickname("Moon{mark}")) is :unlisted(_)
+  expect tables.final_sound(Glyphs.of_nickname("{each("민준", "Moon♡", "3")}{mark}"))
+    == :known(:consonant)
 }
 
 test "an alphabet's marks are part of its own words, and decorations after any other" {
@@ -329,7 +332,7 @@ test "an alphabet's marks are part of its own words, and decorations after any o
   )
 
   for mark in chars_with("M").filter(char => unicode.script(char) == script) {
-    expect tables.final_sound(Glyphs.of("{letter}{mark}"))
+    expect tables.final_sound(Glyphs.of_nickname("{letter}{mark}"))
       == :unlisted(unicode.nfc("{letter}{mark}"))
     for name in ["Moon", "ㅋㅋ", "ガク", "星", "Луна", "민지", "20"] {
       expect reads_alike(tables, name, "{name}{mark}")
@@ -337,10 +340,11 @@ test "an alphabet's marks are part of its own words, and decorations after any o
   }
 }
 
-expect samples.tables().final_sound(Glyphs.of("민준･ﾟ✧ﾞ")) == :known(:consonant)
+expect samples.tables().final_sound(Glyphs.of_nickname("민준･ﾟ✧ﾞ")) == :known(:consonant)
 
 test "an invisible mark after a foreign word isn't part of it" {
-  expect samples.tables().final_sound(Glyphs.of("Luna{each("\u{17b5}", "\u{180b}", "\u{2065}")}"))
+  expect samples.tables()
+      .final_sound(Glyphs.of_nickname("Luna{each("\u{17b5}", "\u{180b}", "\u{2065}")}"))
     == :known(:vowel)
 }
 
@@ -348,7 +352,7 @@ test "a symbol that may be spoken is queried, and never skipped" {
   tables = samples.tables()
   for char in symbols().filter(is_spoken) {
     plain = if char is '％' | '﹪' { "%" } else { unicode.lower("{char}") }
-    expect tables.final_sound(Glyphs.of("민지{char}")) == :unlisted(plain)
+    expect tables.final_sound(Glyphs.of_nickname("민지{char}")) == :unlisted(plain)
   }
 }
 
@@ -361,7 +365,7 @@ test "a symbol that stands for letters, digits or a percentage is queried, unles
 
   for char in spelled + "٪؉؊‱".char_list() {
     if emoji.has(char) or is_new(char) { continue }
-    expect (char, tables.final_sound(Glyphs.of("민지2{char}"))) is (_, :unlisted(_))
+    expect (char, tables.final_sound(Glyphs.of_nickname("민지2{char}"))) is (_, :unlisted(_))
   }
 }
 
@@ -370,7 +374,7 @@ test "a number with a currency or a degree sign is queried, but the sign alone i
   number = each("7", "20", "1,000", "3.10")
   for sign in signs {
     for amount in ["{number}{sign}", "{sign}{number}", "{number}{sign}{number}"] {
-      expect (amount, tables.final_sound(Glyphs.of("민지 {amount}♡"))) is (_, :unlisted(_))
+      expect (amount, tables.final_sound(Glyphs.of_nickname("민지 {amount}♡"))) is (_, :unlisted(_))
     }
 
     if not sign.chars.any(is_spoken) { expect reads_alike(tables, "{number}♡", "{number}♡{sign}") }
@@ -381,7 +385,7 @@ test "a number with a currency or a degree sign is queried, but the sign alone i
 test "a symbol that Python may not know is skipped or queried" {
   tables = samples.tables()
   for char in symbols().filter(is_new) {
-    sound = tables.final_sound(Glyphs.of("민지{char}"))
+    sound = tables.final_sound(Glyphs.of_nickname("민지{char}"))
     expect sound == :known(:vowel) or sound == :unlisted("{char}")
   }
 }
@@ -394,7 +398,7 @@ test "no letter or number of any script is skipped as a decoration" {
     char => not unicode.is_default_ignorable(char) and char is not 'ﾞ' | 'ﾟ'
   )
   for chunk in visible.chunks(1000) {
-    glyphs = Glyphs.of(chunk.map(char => "{char}").join(" "))
+    glyphs = Glyphs.of_nickname(chunk.map(char => "{char}").join(" "))
     expect glyphs.count(glyph => glyph.kind is :gap) == chunk.size - 1
     expect words.split(glyphs).size == chunk.size
   }

@@ -43,7 +43,7 @@ const names: List<Text> = ["민지", "민준", "하늘 ", "Luna ", "민지2♡",
 test "a name that ends in a face is queried, and the table can answer that" {
   (listed, name) = (with_alphabet(), each(names))
   for face in faces() {
-    glyphs = Glyphs.of(name + face)
+    glyphs = Glyphs.of_nickname(name + face)
     sound = listed.final_sound(glyphs)
     expect (face, sound) is (_, :unlisted(_))
     if sound is :unlisted(word) { expect listing([word]).final_sound(glyphs) == :known(:rieul) }
@@ -52,7 +52,7 @@ test "a name that ends in a face is queried, and the table can answer that" {
 
 test "the table can answer a word that begins like a face, since only a name has a frame" {
   word = each("@j-hope", "*-x.y", ">o<v")
-  name = Glyphs.of("민지{word}")
+  name = Glyphs.of_nickname("민지{word}")
   expect with_alphabet().final_sound(name) == :unlisted(word)
   expect listing([word]).final_sound(name) == :known(:rieul)
 }
@@ -61,8 +61,8 @@ test "a typed heart is a decoration" {
   (listed, name) = (with_alphabet(), each(names + ["Luna", "Zxq", "20"]))
   for heart in ["<3", "</3", "<333", "<3<3", "＜３", "♡<3", "<3$"] {
     for tail in ["", "♡", " ~", "7️⃣"] {
-      expect listed.final_sound(Glyphs.of(name + heart + tail))
-        == listed.final_sound(Glyphs.of(name))
+      expect listed.final_sound(Glyphs.of_nickname(name + heart + tail))
+        == listed.final_sound(Glyphs.of_nickname(name))
     }
   }
 }
@@ -74,7 +74,8 @@ test "a typed heart directly before a letter is read as any other heart is" {
   ]
   for heart in ["<3", "</3", "<333", "<3<3", "＜３"] {
     for word in following + faces().filter(face => unicode.is_letter(face.char_list()[0])) {
-      (typed, drawn) = (Glyphs.of("{start}{heart}{word}"), Glyphs.of("{start}♡{word}"))
+      (typed, drawn) =
+        (Glyphs.of_nickname("{start}{heart}{word}"), Glyphs.of_nickname("{start}♡{word}"))
       expect (word, listed.final_sound(typed)) == (word, listed.final_sound(drawn))
       expect (word, listed.speech(typed)) == (word, listed.speech(drawn))
     }
@@ -82,7 +83,7 @@ test "a typed heart directly before a letter is read as any other heart is" {
 }
 
 // Like any symbol, a heart doesn't end a word.
-expect with_alphabet().final_sound(Glyphs.of("Zxq<3Luna")) == :unlisted("zxq<3luna")
+expect with_alphabet().final_sound(Glyphs.of_nickname("Zxq<3Luna")) == :unlisted("zxq<3luna")
 
 // The letters that Unicode says to show as nothing are the Hangul fillers. U+2800 is the blank
 // Braille pattern.
@@ -97,11 +98,11 @@ test "any blank is read as a space, before, inside or after a heart, a face or a
     chars = ending.char_list().map(char => "{char}")
     for at in 0..=chars.size {
       (before, after) = ("민지" + chars[..at].join(""), chars[at..].join(""))
-      spaced = Glyphs.of("{before} {after}")
+      spaced = Glyphs.of_nickname("{before} {after}")
       expected = (listed.final_sound(spaced), listed.speech(spaced))
       for blank in blanks {
         name = "{before}{blank}{after}"
-        glyphs = Glyphs.of(name)
+        glyphs = Glyphs.of_nickname(name)
         expect (name, (listed.final_sound(glyphs), listed.speech(glyphs))) == (name, expected)
       }
     }
@@ -131,5 +132,5 @@ test "a number or an initial that's no face is still read" {
     ("-3-2", :unlisted("3-2")),
     ("0.0.2", :unlisted("0.0.2")),
   )
-  expect with_alphabet().final_sound(Glyphs.of("민지{ending}")) == expected
+  expect with_alphabet().final_sound(Glyphs.of_nickname("민지{ending}")) == expected
 }

@@ -17,7 +17,7 @@ pub data Fan {
 }
 
 spec fn Fan.has_own_glyphs(self) -> Bool {
-  any Glyphs.of(asked) returned glyphs { asked == @nickname and glyphs == @glyphs }
+  any Glyphs.of_nickname(asked) returned glyphs { asked == @nickname and glyphs == @glyphs }
 }
 
 fn Fan.of(row: Row, line: Int, template: Template) -> Fan {
@@ -40,7 +40,7 @@ fn Fan.of(row: Row, line: Int, template: Template) -> Fan {
   Fan {
     id: row.id,
     nickname: row.nickname,
-    glyphs: Glyphs.of(row.nickname),
+    glyphs: Glyphs.of_nickname(row.nickname),
     reading: if row.reading.is_empty() { none } else { tables.parse_reading(row.reading, line) },
     template,
   }

@@ -189,9 +189,9 @@ def glyphs_of(text, may_have_frame):
     return glyphs
 
 
-def of(text):
+def of_nickname(text):
     return glyphs_of(text, may_have_frame=True)
 
 
-def of_fragment(text):
+def of_text(text):
     return glyphs_of(text, may_have_frame=False)

@@ -15,11 +15,12 @@ pub data Glyph { kind: Kind, text: Text }
   // Nothing is proved about Python, so this is checked for each glyph that it returns.
   where hangul.ending_of(text) == if kind is :syllable(ending) { ending } else { none }
 
+// Invisible characters, and marks such as underlines, have no glyph.
 pub port Glyphs {
-  // Invisible characters, and marks such as underlines, have no glyph.
-  of(text: Str) readonly -> List<Glyph>
+  // The symbols that open a nickname may be a frame, so the @ of @J-Hope is a decoration here.
+  of_nickname(text: Str) readonly -> List<Glyph>
 
-  // The same for text that needn't open a name, such as a table's word or a template. Its first
-  // symbols are never taken for a frame, so @J-Hope is one word here, as it is in 민지@J-Hope.
-  of_fragment(text: Str) readonly -> List<Glyph>
+  // This is for any other text, such as a table's word, a reading or a template. It has no frame,
+  // so @J-Hope is one word here, as it is in 민지@J-Hope.
+  of_text(text: Str) readonly -> List<Glyph>
 }

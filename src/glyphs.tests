@@ -2,8 +2,8 @@
 
 import unicode
 
-fn kinds(text: Str) -> List<Kind> { Glyphs.of(text).map(glyph => glyph.kind) }
-fn plain(text: Str) -> Text { Glyphs.of(text).map(glyph => glyph.text).join("") }
+fn kinds(text: Str) -> List<Kind> { Glyphs.of_nickname(text).map(glyph => glyph.kind) }
+fn plain(text: Str) -> Text { Glyphs.of_nickname(text).map(glyph => glyph.text).join("") }
 
 // Unicode orders the syllables so that their 28 finals repeat: none comes first, and ㄹ ninth.
 test "every Hangul syllable has the ending that its code point gives" {
@@ -15,12 +15,14 @@ test "every Hangul syllable has the ending that its code point gives" {
       else => :consonant
     }
 
-    expect Glyphs.of("{syllable}") == [Glyph { kind: :syllable(ending), text: "{syllable}" }]
+    expect Glyphs.of_nickname("{syllable}")
+      == [Glyph { kind: :syllable(ending), text: "{syllable}" }]
   }
 }
 
 test "a syllable that was typed as jamo is composed" {
-  expect Glyphs.of("\u{1107}\u{1167}\u{11af}") == [Glyph { kind: :syllable(:rieul), text: "별" }]
+  expect Glyphs.of_nickname("\u{1107}\u{1167}\u{11af}")
+    == [Glyph { kind: :syllable(:rieul), text: "별" }]
 }
 
 test "a final that modern Hangul lacks isn't mistaken for a vowel ending" {
@@ -61,5 +63,6 @@ test "every emoji is an ornament" {
 }
 
 test "any text can be read, and a heart after it is one more ornament" (text: Text) {
-  expect Glyphs.of("{text}♡") == Glyphs.of(text) + [Glyph { kind: :ornament, text: "♡" }]
+  expect Glyphs.of_nickname("{text}♡")
+    == Glyphs.of_nickname(text) + [Glyph { kind: :ornament, text: "♡" }]
 }

@@ -8,7 +8,7 @@ pub fn entries(text: Str) -> Map<Text, Reading> {
   var entries = Map<Text, Reading>()
   for entry in text.words() {
     (written, some(hangul)) = entry.cut('=') else panic("an entry has an =")
-    entries[written] = Reading.of_hangul(Glyphs.of(hangul)) else panic("a reading is Hangul")
+    entries[written] = Reading.of_hangul(Glyphs.of_text(hangul)) else panic("a reading is Hangul")
   }
 
   entries

@@ -1,8 +1,8 @@
 import ./glyphs { Glyphs }
 import ./samples
 
-fn sound(name: Str) -> FinalSound { samples.tables().final_sound(Glyphs.of(name)) }
-fn speech(name: Str) -> Speech { samples.tables().speech(Glyphs.of(name)) }
+fn sound(name: Str) -> FinalSound { samples.tables().final_sound(Glyphs.of_nickname(name)) }
+fn speech(name: Str) -> Speech { samples.tables().speech(Glyphs.of_nickname(name)) }
 
 test "Hangul needs no table" {
   expect sound(each("민지", "Zxq공주", "7호")) == :known(:vowel)
@@ -19,7 +19,7 @@ test "a foreign word ends as its reading does" {
 test "a word finds its own entry in any case, width or font" {
   tables = Tables { words: samples.word_entries("kane=케인 kané=카네 ガク=가쿠 ke$ha=케샤 ⓙⓔ=제") }
   name = each("𝓚𝓪𝓷𝓮\u{301}", "Ｋａｎｅ\u{301}", "ｶﾞｸ", "Ｋｅ＄ｈａ", "Ⓙⓔ")
-  expect tables.final_sound(Glyphs.of(name)) == :known(:vowel)
+  expect tables.final_sound(Glyphs.of_nickname(name)) == :known(:vowel)
 }
 
 test "a number ends as its reading does" {
@@ -44,7 +44,8 @@ test "a number needs just the entries that it's read by" {
     ("500", :unlisted("500")),
     ("70", :unlisted("70")),
   )
-  expect tables.final_sound(Glyphs.of("{each("", "민지", "Zxq", "Zxq-")}{number}")) == expected
+  expect tables.final_sound(Glyphs.of_nickname("{each("", "민지", "Zxq", "Zxq-")}{number}"))
+    == expected
 }
 
 test "part of a word is never taken for the word" {
@@ -58,7 +59,7 @@ test "an unknown end isn't skipped for the Hangul before it" {
 }
 
 expect sound(each("", "  ", "♡♡♡", "\u{3164}")) == :silent
-expect Tables {}.final_sound(Glyphs.of("민지7")) == :unlisted("7")
+expect Tables {}.final_sound(Glyphs.of_nickname("민지7")) == :unlisted("7")
 
 test "trailing decorations change nothing" {
   name = each("민지", "하늘", "Moon", "Luna7", "20", "Zxq", "")
@@ -123,7 +124,7 @@ test "a name ends as its last word that isn't silent does" {
     ("ෆ", :silent),
     ("♡ㅋㅋ ෆ♡", :silent),
   )
-  expect with_silent_words().final_sound(Glyphs.of(name)) == expected
+  expect with_silent_words().final_sound(Glyphs.of_nickname(name)) == expected
 }
 
 test "a silent word takes no time, and makes a cue that leaves it out" {
@@ -134,5 +135,5 @@ test "a silent word takes no time, and makes a cue that leaves it out" {
     ("ㅋㅋ-7", 1, "칠"),
     ("Zxq ෆ 공주", 5, "zxq 공주"),
   )
-  expect with_silent_words().speech(Glyphs.of(name)) == Speech { syllables, cue }
+  expect with_silent_words().speech(Glyphs.of_nickname(name)) == Speech { syllables, cue }
 }

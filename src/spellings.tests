@@ -7,7 +7,7 @@ import ./sounds { Tables }
 import ./tables
 import ./words
 
-fn key(text: Str) -> Text { words.text_of(Glyphs.of(text)) }
+fn key(text: Str) -> Text { words.text_of(Glyphs.of_nickname(text)) }
 fn keeps_key(typed: Str) -> Bool { key(typed) == key(unicode.nfkc(typed)) }
 
 // U+A7F1 is newer than Python 3.11.
@@ -38,7 +38,7 @@ test "a letter is the same in either case" {
 
 test "a query is answered by adding the word that it names to the table" {
   for letter in cased + styled_letters + "ガｶ星ㅋﾻ%％".char_list() {
-    name = Glyphs.of("민지x{letter}")
+    name = Glyphs.of_nickname("민지x{letter}")
     :unlisted(word) = Tables {}.final_sound(name) else panic("empty tables lack every word")
     answered = Tables { words: tables.parse_words("written,reading\n{word},별\n") }
     expect answered.final_sound(name) == :known(:rieul)

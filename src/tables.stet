@@ -15,7 +15,7 @@ data Row { written: Text, reading: Text }
 Row is csv.Csv
 
 pub fn parse_reading(text: Str, line: Int) -> Reading {
-  Reading.of_hangul(Glyphs.of(unicode.trim(text)))
+  Reading.of_hangul(Glyphs.of_text(unicode.trim(text)))
     else fail Mistake { line, message: "a reading must be whole Hangul syllables" }
 }
 
@@ -40,7 +40,7 @@ fn parse<T: Equal + Copy + Owned>(
 ) -> Map<Text, T> {
   var entries = Map<Text, T>()
   for (line, row) in sheets.rows<Row>(text) {
-    key = Glyphs.of_fragment(unicode.trim(row.written))
+    key = Glyphs.of_text(unicode.trim(row.written))
     if not kind.accepts(key) {
       fail Mistake { line, message: "\"{row.written}\" {kind.rule}" }
     }

@@ -54,7 +54,7 @@ fn is_skippable(glyphs: [Glyph], silent_words: [Text]) -> Bool {
 // and returns what to write in place of the name and the particle.
 fn slot_for_fixed_particle(after: Str, silent_words: [Text]) -> Text? {
   // The glyphs' text is composed, and lacks the invisible characters that could hide a particle.
-  visible = Glyphs.of_fragment(after)
+  visible = Glyphs.of_text(after)
   start = try visible.find_where(words.is_syllable)
   if not is_skippable(visible[..start], silent_words) { return none }
 
@@ -82,7 +82,7 @@ fn slot_for_fixed_particle(after: Str, silent_words: [Text]) -> Text? {
 pub fn Template.parse(text: Str, line: Int, silent_words: [Text] = []) -> Template {
   // The words that are timed are those on both sides of the name.
   claim if succeeds {
-    any Glyphs.of_fragment(asked) returned glyphs {
+    any Glyphs.of_text(asked) returned glyphs {
       asked == "{result.before} {result.after}" and result.glyphs == glyphs
     }
   }
@@ -110,7 +110,7 @@ pub fn Template.parse(text: Str, line: Int, silent_words: [Text] = []) -> Templa
     }
   }
 
-  Template { before, particle, after, glyphs: Glyphs.of_fragment("{before} {after}") }
+  Template { before, particle, after, glyphs: Glyphs.of_text("{before} {after}") }
 }
 
 data Row { kind: Text = "", template: Text }

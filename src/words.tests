@@ -1,6 +1,6 @@
 import ./glyphs { Glyphs }
 
-fn words_of(text: Str) -> List<Text> { split(Glyphs.of(text)).map(word => text_of(word)) }
+fn words_of(text: Str) -> List<Text> { split(Glyphs.of_nickname(text)).map(word => text_of(word)) }
 
 expect words_of("★민지 팬★") == ["민지", "팬"]
 expect words_of("♡Luna공주7~") == ["luna", "공주", "7"]
