@@ -11,11 +11,11 @@ import ./tables
 import ./words
 
 // What's compared of a nickname. One that has only decorations is compared just as it was typed.
-type Name = spoken(Text) | decorations(Text)
+type Name = trimmed(Text) | decorations(Text)
 
 fn Name.of(nickname: Str, glyphs: [Glyph]) -> Name {
   trimmed = words.without_outer_decorations(glyphs)
-  if trimmed.is_empty() { :decorations(nickname) } else { :spoken(words.text_of(trimmed)) }
+  if trimmed.is_empty() { :decorations(nickname) } else { :trimmed(words.text_of(trimmed)) }
 }
 
 // Whom a row is for. With a blank id, that's every fan who has the name.

@@ -91,7 +91,7 @@ pub fn fill(fans: [Fan], tables: Tables) -> Script {
   // A query names the word that's missing, or says that there's no word at all.
   claim every query in result.queries {
     final_sound(query.fan, tables)
-      == if query.unlisted is some(word) { :unlisted(word) } else { :silent }
+      == if query.unlisted is some(word) { :unlisted(word) } else { :nothing_spoken }
   }
 
   var lines = List<Line>(), queries = List<Query>()
@@ -99,7 +99,7 @@ pub fn fill(fans: [Fan], tables: Tables) -> Script {
     match final_sound(fan, tables) {
       :known(ending) => lines.push(line_for(fan, ending, tables))
       :unlisted(word) => queries.push(Query { fan, unlisted: word })
-      :silent => queries.push(Query { fan, unlisted: none })
+      :nothing_spoken => queries.push(Query { fan, unlisted: none })
     }
   }
 

@@ -32,7 +32,8 @@ fn Reading.append(edit self, next: Reading) {
   @ending = next.ending
 }
 
-// What the words table says of a word. A silent one is printed, but the performer skips it.
+// What the words table says of a word. A silent one is printed, but the performer skips it. Every
+// other word is spoken, listed or not. A decoration is no word, so it's neither.
 pub type Pronunciation = spoken(Reading) | silent
 
 pub data Tables { digits: Map<Text, Reading> = Map(), words: Map<Text, Pronunciation> = Map() }
@@ -110,7 +111,7 @@ spec fn Tables.listed_syllables(self, word: [Glyph]) -> Int {
   match @words.get(text_of(word)) {
     some(:spoken(reading)) => reading.text.char_count()
     some(:silent) => 0
-    none => words.spoken(word).size
+    none => words.without_decorations(word).size
   }
 }
 
@@ -131,7 +132,7 @@ spec fn syllables_of(part: Part) -> Int {
   match part {
     :hangul(reading) | :listed(reading) => reading.text.char_count()
     :silent => 0
-    :unknown(word) => words.spoken(word).size
+    :unknown(word) => words.without_decorations(word).size
   }
 }
 
@@ -195,7 +196,7 @@ fn Tables.read_word(self, word: [Glyph]) -> List<Part> {
 pub type FinalSound =
   | known(Ending)
   | unlisted(Text)  // The tables lack this word or number.
-  | silent          // There's nothing but decorations and silent words.
+  | nothing_spoken  // There's nothing but decorations and silent words.
 
 spec fn Tables.is_marked_silent(self, word: [Glyph]) -> Bool {
   @entry(word) is some(:silent) and every glyph in word { glyph.kind is not :syllable(_) }
@@ -212,7 +213,7 @@ spec fn Tables.without_silent_end(self, glyphs: [Glyph]) -> [Glyph] {
 
 pub fn Tables.final_sound(self, glyphs: [Glyph]) -> FinalSound {
   claim never panics
-  claim (result is :silent) == @without_silent_end(glyphs).is_empty()
+  claim (result is :nothing_spoken) == @without_silent_end(glyphs).is_empty()
 
   // **Never guessed.** The sound comes from the last syllable that's spoken, or else from a table.
   claim if @without_silent_end(glyphs).last() is some(last) {
@@ -255,7 +256,7 @@ pub fn Tables.final_sound(self, glyphs: [Glyph]) -> FinalSound {
     }
   }
 
-  :silent
+  :nothing_spoken
 }
 
 // Returns the name from the first thing in it that's spoken to the last.

@@ -58,7 +58,7 @@ test "an unknown end isn't skipped for the Hangul before it" {
   expect sound("민지{end}♡") == :unlisted(end)
 }
 
-expect sound(each("", "  ", "♡♡♡", "\u{3164}")) == :silent
+expect sound(each("", "  ", "♡♡♡", "\u{3164}")) == :nothing_spoken
 expect Tables {}.final_sound(Glyphs.of_nickname("민지7")) == :unlisted("7")
 
 test "trailing decorations change nothing" {
@@ -121,8 +121,8 @@ test "a name ends as its last word that isn't silent does" {
     ("민준ㅋㅋෆ", :unlisted("ㅋㅋෆ")),
     ("민준7ㅋㅋ", :unlisted("7ㅋㅋ")),
     ("Luna♡ㅋㅋ", :unlisted("luna♡ㅋㅋ")),
-    ("ෆ", :silent),
-    ("♡ㅋㅋ ෆ♡", :silent),
+    ("ෆ", :nothing_spoken),
+    ("♡ㅋㅋ ෆ♡", :nothing_spoken),
   )
   expect with_silent_words().final_sound(Glyphs.of_nickname(name)) == expected
 }

@@ -21,14 +21,14 @@ pub fn without_trailing_decorations(glyphs: [Glyph]) -> [Glyph] {
   claim result.size <= glyphs.size and result == glyphs[..result.size]
   claim every at in result.size..glyphs.size { glyphs[at].kind is :gap | :ornament }
   claim if result.last() is some(last) { last.kind is not :gap | :ornament }
-  claim spoken(result) == spoken(glyphs)
+  claim without_decorations(result) == without_decorations(glyphs)
 
   glyphs[..start_of_last_run(glyphs, is_decoration)]
 }
 
 pub fn without_outer_decorations(glyphs: [Glyph]) -> [Glyph] {
-  // Nothing that's spoken is dropped, so a part of a name is never taken for the whole.
-  claim spoken(result) == spoken(glyphs)
+  // No syllable, letter or digit is dropped, so a part of a name is never taken for the whole.
+  claim without_decorations(result) == without_decorations(glyphs)
 
   rest = without_trailing_decorations(glyphs)
   rest[(rest.find_where(glyph => not is_decoration(glyph)) else rest.size)..]
@@ -64,7 +64,7 @@ pub fn last_word(glyphs: [Glyph]) -> [Glyph] {
   run[(run.find_where(glyph => not is_decoration(glyph)) else run.size)..]
 }
 
-pub spec fn spoken(glyphs: [Glyph]) -> [Glyph] {
+pub spec fn without_decorations(glyphs: [Glyph]) -> [Glyph] {
   glyphs.filter(glyph => glyph.kind is not :gap | :ornament)
 }
 
@@ -100,14 +100,16 @@ pub fn split(glyphs: [Glyph]) -> List<[Glyph]> {
   }
 
   // Every syllable, letter and digit is in exactly one word, in order.
-  claim result.flat_map(word => spoken(word)) == spoken(glyphs)
+  claim result.flat_map(word => without_decorations(word)) == without_decorations(glyphs)
   claim every word in result { is_word(word) }
 
   var words = List<[Glyph]>(), rest = without_trailing_decorations(glyphs)
   while not rest.is_empty() {
     decreases rest.size
     invariant if rest.last() is some(last) { not is_decoration(last) }
-    invariant spoken(rest) + words.reversed().flat_map(word => spoken(word)) == spoken(glyphs)
+    invariant without_decorations(rest)
+        + words.reversed().flat_map(word => without_decorations(word))
+      == without_decorations(glyphs)
     invariant words_in(rest) + words.reversed() == words_in(glyphs)
     invariant every word in words { is_word(word) }
     invariant if words.is_empty() {
@@ -117,7 +119,8 @@ pub fn split(glyphs: [Glyph]) -> List<[Glyph]> {
     }
 
     word = last_word(rest)
-    prove spoken(rest) == spoken(rest[..rest.size - word.size]) + spoken(word) by {
+    prove without_decorations(rest)
+        == without_decorations(rest[..rest.size - word.size]) + without_decorations(word) by {
       prove rest == rest[..rest.size - word.size] + word
     }
 
@@ -126,7 +129,7 @@ pub fn split(glyphs: [Glyph]) -> List<[Glyph]> {
     prove words_in(rest) == words_in(earlier) + [word] by { unfold words_in(rest) 1 }
     proof decorations_add_no_word(earlier)
     prove (words + [word]).reversed() == [word] + words.reversed()
-    proof flat_map_join([word], words.reversed(), each => spoken(each))
+    proof flat_map_join([word], words.reversed(), each => without_decorations(each))
     words.push(word)
     rest = without_trailing_decorations(rest[..rest.size - word.size])
   }

@@ -4,9 +4,10 @@ part of sounds
 proof fn hangul_is_timed(tables: Tables, list: [[Glyph]]) {
   require every word in list { words.is_word(word) }
   claim list.sum(word => tables.word_syllables(word))
-    >= list.flat_map(word => words.spoken(word)).count(is_syllable)
-  claim if list.flat_map(word => words.spoken(word)).all(is_syllable) {
-    list.sum(word => tables.word_syllables(word)) == list.flat_map(word => words.spoken(word)).size
+    >= list.flat_map(word => words.without_decorations(word)).count(is_syllable)
+  claim if list.flat_map(word => words.without_decorations(word)).all(is_syllable) {
+    list.sum(word => tables.word_syllables(word))
+      == list.flat_map(word => words.without_decorations(word)).size
   }
 
   if list.last() is some(last) {
@@ -15,17 +16,21 @@ proof fn hangul_is_timed(tables: Tables, list: [[Glyph]]) {
     word_is_timed(tables, last)
     prove list.sum(word => tables.word_syllables(word))
       == earlier.sum(word => tables.word_syllables(word)) + tables.word_syllables(last)
-    prove list.flat_map(word => words.spoken(word))
-      == earlier.flat_map(word => words.spoken(word)) + words.spoken(last)
-    count_join(earlier.flat_map(word => words.spoken(word)), words.spoken(last), is_syllable)
+    prove list.flat_map(word => words.without_decorations(word))
+      == earlier.flat_map(word => words.without_decorations(word)) + words.without_decorations(last)
+    count_join(
+      earlier.flat_map(word => words.without_decorations(word)),
+      words.without_decorations(last),
+      is_syllable,
+    )
   }
 }
 
 proof fn word_is_timed(tables: Tables, word: [Glyph]) {
   require words.is_word(word)
-  claim tables.word_syllables(word) >= words.spoken(word).count(is_syllable)
-  claim if words.spoken(word).all(is_syllable) {
-    tables.word_syllables(word) == words.spoken(word).size
+  claim tables.word_syllables(word) >= words.without_decorations(word).count(is_syllable)
+  claim if words.without_decorations(word).all(is_syllable) {
+    tables.word_syllables(word) == words.without_decorations(word).size
   }
 }
 
