@@ -3,11 +3,11 @@ import csv
 import unicode
 import ./fans { Fan }
 import ./glyphs { Glyph, Glyphs }
+import ./readings { Reading }
 import ./roster
 import ./script { Query }
 import ./sheets { Mistake }
-import ./sounds { Reading, Tables }
-import ./tables
+import ./sounds { Tables }
 import ./words
 
 // What's compared of a nickname. One that has only decorations is compared just as it was typed.
@@ -35,7 +35,7 @@ fn Entry.of(row: Row, line: Int) -> Entry {
       name: Name.of(nickname, Glyphs.of_nickname(nickname)),
       id: unicode.trim(row.id),
     },
-    reading: if reading.is_empty() { none } else { tables.parse_reading(reading, line) },
+    reading: if reading.is_empty() { none } else { readings.parse(reading, line) },
     line,
   }
 }

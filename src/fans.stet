@@ -1,10 +1,9 @@
 // Reads the list of fans, and gives each a template.
 import unicode
 import ./glyphs { Glyph, Glyphs }
+import ./readings { Reading }
 import ./roster { Row }
 import ./sheets { Mistake }
-import ./sounds { Reading }
-import ./tables
 import ./templates { Choices, Template }
 
 // `reading` is the agency's answer to an earlier query, and covers the whole nickname.
@@ -31,7 +30,7 @@ fn Fan.of(row: Row, line: Int, template: Template) -> Fan {
     if row.reading.is_empty() {
       result.reading is none
     } else {
-      any tables.parse_reading(asked, _) returned reading {
+      any readings.parse(asked, _) returned reading {
         asked == row.reading and result.reading == reading
       }
     }
@@ -41,7 +40,7 @@ fn Fan.of(row: Row, line: Int, template: Template) -> Fan {
     id: row.id,
     nickname: row.nickname,
     glyphs: Glyphs.of_nickname(row.nickname),
-    reading: if row.reading.is_empty() { none } else { tables.parse_reading(row.reading, line) },
+    reading: if row.reading.is_empty() { none } else { readings.parse(row.reading, line) },
     template,
   }
 }

@@ -1,7 +1,8 @@
 // Tables and characters that several modules' tests share.
 import unicode
 import ./glyphs { Glyphs }
-import ./sounds { Pronunciation, Reading, Tables }
+import ./readings { Reading }
+import ./sounds { Pronunciation, Tables }
 
 // Reads entries such as "1=일 2=이".
 pub fn entries(text: Str) -> Map<Text, Reading> {

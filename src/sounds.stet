@@ -3,34 +3,10 @@ part proofs/sounds
 
 import ./glyphs { Glyph }
 import ./hangul
+import ./numbers
 import ./particles { Ending }
+import ./readings { Reading }
 import ./words { is_decoration, is_digit, is_syllable, text_of, without_trailing_decorations }
-
-// How a word is read. The text has nothing but Hangul syllables.
-pub type Reading { pub readonly text: Text, pub readonly ending: Ending }
-  // **A reading ends as its own last syllable does.**
-  claim hangul.ends_in(@text, @ending)
-
-// Returns none unless the glyphs are Hangul syllables, with or without gaps between them.
-pub fn Reading.of_hangul(glyphs: [Glyph]) -> Reading? {
-  claim (result is not none)
-    == (glyphs.last()?.kind is some(:syllable(_))
-      and every glyph in glyphs { glyph.kind is :syllable(_) | :gap })
-  claim if result is some(reading) { reading.text == text_of(glyphs.filter(is_syllable)) }
-  claim if result is some(reading) { reading.syllables() == glyphs.count(is_syllable) }
-
-  :syllable(ending) = (try glyphs.last()).kind else return none
-  if not glyphs.all(glyph => is_syllable(glyph) or glyph.kind is :gap) { return none }
-  proof one_char_each(glyphs.filter(is_syllable))
-  Reading { text: text_of(glyphs.filter(is_syllable)), ending }
-}
-
-pub fn Reading.syllables(self) -> Size { @text.char_count() }
-
-fn Reading.append(edit self, next: Reading) {
-  @text.add(next.text)
-  @ending = next.ending
-}
 
 // What the words table says of a word. A silent one is printed, but the performer skips it. Every
 // other word is spoken, listed or not. A decoration is no word, so it's neither.
@@ -40,49 +16,6 @@ pub data Tables { digits: Map<Text, Reading> = Map(), words: Map<Text, Pronuncia
 
 pub fn Tables.silent_words(self) -> List<Text> {
   @words.filter_map((word, entry) => if entry is :silent { copy word } else { none })
-}
-
-// The entries that a number is read by, in order. One that has its own entry is read that way. A
-// round one, such as 2000, is its first digit and then the entry for 1000. Any other is read a
-// digit at a time.
-spec fn Tables.entries_for(self, number: [Glyph]) -> [Reading?] {
-  if number.is_empty() or @digits.has(text_of(number)) { return [@digits.get(text_of(number))] }
-  if number[0].text != "0" and every at in 1..number.size { number[at].text == "0" } {
-    return [@digits.get(number[0].text), @digits.get("1{text_of(number[1..])}")]
-  }
-
-  number.map(digit => @digits.get(digit.text))
-}
-
-// A number can be read just when the table has all of its entries, and it ends as the last one
-// does.
-spec fn Tables.number_ending(self, number: [Glyph]) -> Ending? {
-  entries = @entries_for(number)
-  if entries.has(none) { none } else { entries[entries.size - 1]?.ending }
-}
-
-spec fn syllables_in(entries: [Reading?]) -> Int {
-  claim result >= 0
-
-  entries.sum(entry => if entry is some(reading) { reading.text.char_count() } else { 0 })
-}
-
-fn Tables.read_number(self, digits: [Glyph]) -> Reading? {
-  claim result?.ending == @number_ending(digits)
-  claim if result is some(number) { number.syllables() == syllables_in(@entries_for(digits)) }
-
-  if @digits.get(text_of(digits)) is some(listed) { return listed }
-
-  first = try digits.first()
-  rest = digits[1..]
-  var reading = copy try @digits.get(first.text)
-  if first.text != "0" and rest.all(digit => digit.text == "0") {
-    reading.append(try @digits.get("1{text_of(rest)}"))
-  } else {
-    for digit in rest { reading.append(try @digits.get(digit.text)) }
-  }
-
-  reading
 }
 
 // The digits that a word ends with, unless decorations join them to other digits, as in 3.10.
@@ -121,7 +54,11 @@ spec fn Tables.word_syllables(self, word: [Glyph]) -> Int {
   number = final_number(word) else return @listed_syllables(word)
   stem = without_trailing_decorations(word[..word.size - number.size])
   (if stem.is_empty() { 0 } else { @listed_syllables(stem) })
-    + if @number_ending(number) is none { number.size } else { syllables_in(@entries_for(number)) }
+    + if numbers.ending_of(number, @digits) is none {
+      number.size
+    } else {
+      numbers.syllables_in(numbers.entries_for(number, @digits))
+    }
 }
 
 pub spec fn Tables.syllables(self, glyphs: [Glyph]) -> Int {
@@ -167,10 +104,10 @@ fn Tables.read_word(self, word: [Glyph]) -> List<Part> {
     } else if @words.get(text_of(word)) is some(:silent) {
       result == [:silent]
     } else if final_number(word) is some(number) {
-      if @read_number(number) is some(reading) {
-        part == :listed(reading) and @number_ending(number) == reading.ending
+      if numbers.reading_of(number, @digits) is some(reading) {
+        part == :listed(reading) and numbers.ending_of(number, @digits) == reading.ending
       } else {
-        part == :unknown(number) and @number_ending(number) is none
+        part == :unknown(number) and numbers.ending_of(number, @digits) is none
       }
     } else {
       part == :unknown(word)
@@ -189,7 +126,12 @@ fn Tables.read_word(self, word: [Glyph]) -> List<Part> {
 
   digits = word[number_start..]
   prove final_number(word) == digits
-  number: Part = if @read_number(digits) is some(read) { :listed(read) } else { :unknown(digits) }
+  number: Part = if numbers.reading_of(digits, @digits) is some(read) {
+    :listed(read)
+  } else {
+    :unknown(digits)
+  }
+
   if stem.is_empty() { [number] } else { [@look_up(stem), number] }
 }
 
@@ -223,7 +165,7 @@ pub fn Tables.final_sound(self, glyphs: [Glyph]) -> FinalSound {
     } else if @words.get(text_of(word)) is some(:spoken(reading)) {
       result == :known(reading.ending)
     } else if final_number(word) is some(number) {
-      if @number_ending(number) is some(ending) {
+      if numbers.ending_of(number, @digits) is some(ending) {
         result == :known(ending)
       } else {
         result is :unlisted(missing) and missing == text_of(number)
@@ -296,8 +238,9 @@ pub proof fn last_digit_decides(tables: Tables, name: [Glyph], start: Size) {
   prove words.last_word(name).size == number.size
   prove words.last_word(name) == number
   prove final_number(number) == number
-  prove tables.entries_for(number) == number.map(digit => tables.digits.get(digit.text))
-  prove tables.number_ending(number) == tables.digits[name[name.size - 1].text].ending
+  prove numbers.entries_for(number, tables.digits)
+    == number.map(digit => tables.digits.get(digit.text))
+  prove numbers.ending_of(number, tables.digits) == tables.digits[name[name.size - 1].text].ending
 }
 
 // **Trailing decorations never change the final sound,** nor whether it's known.

@@ -2,8 +2,9 @@
 import csv
 import unicode
 import ./glyphs { Glyph, Glyphs }
+import ./readings { Reading }
 import ./sheets { Mistake }
-import ./sounds { Pronunciation, Reading }
+import ./sounds { Pronunciation }
 import ./words
 
 table Kind | rule: Str {
@@ -14,13 +15,8 @@ table Kind | rule: Str {
 data Row { written: Text, reading: Text }
 Row is csv.Csv
 
-pub fn parse_reading(text: Str, line: Int) -> Reading {
-  Reading.of_hangul(Glyphs.of_text(unicode.trim(text)))
-    else fail Mistake { line, message: "a reading must be whole Hangul syllables" }
-}
-
 fn parse_pronunciation(text: Str, line: Int) -> Pronunciation {
-  if unicode.trim(text) == "-" { :silent } else { :spoken(parse_reading(text, line)) }
+  if unicode.trim(text) == "-" { :silent } else { :spoken(readings.parse(text, line)) }
 }
 
 // An entry that no name could match is a mistake, which would otherwise go unnoticed.
@@ -54,7 +50,7 @@ fn parse<T: Equal + Copy + Owned>(
   entries
 }
 
-pub fn parse_digits(text: Str) -> Map<Text, Reading> { parse(:digits, text, parse_reading) }
+pub fn parse_digits(text: Str) -> Map<Text, Reading> { parse(:digits, text, readings.parse) }
 
 pub fn parse_words(text: Str) -> Map<Text, Pronunciation> {
   parse(:words, text, parse_pronunciation)

@@ -34,16 +34,6 @@ proof fn word_is_timed(tables: Tables, word: [Glyph]) {
   }
 }
 
-proof fn one_char_each(syllables: [Glyph]) {
-  require every glyph in syllables { is_syllable(glyph) }
-  claim syllables.flat_map(glyph => glyph.text.bytes).char_count() == syllables.size
-
-  if syllables.last() is some(last) {
-    one_char_each(syllables[..syllables.size - 1])
-    prove last.text.bytes.char_count() == 1
-  }
-}
-
 proof fn last_spoken_word_decides(tables: Tables, glyphs: [Glyph], pieces: [List<Part>]) {
   require pieces.size == words.words_in(glyphs).size
   require every at, word in words.words_in(glyphs) { tables.is_read_as(word, pieces[at]) }
