@@ -7,7 +7,8 @@ import ./readings { Reading }
 import ./roster
 import ./script { Query }
 import ./sheets { Mistake }
-import ./sounds { Tables }
+import ./sounds
+import ./tables { Tables }
 import ./words
 
 // What's compared of a nickname. One that has only decorations is compared just as it was typed.
@@ -95,9 +96,9 @@ pub fn parse(text: Str) -> Book {
 }
 
 // Returns the name without the silent words at its ends, unless it has none or has nothing else.
-fn shortened(glyphs: [Glyph], pronunciations: Tables) -> Text? {
+fn shortened(glyphs: [Glyph], tables: Tables) -> Text? {
   whole = words.without_outer_decorations(glyphs)
-  spoken = pronunciations.spoken_span(whole)
+  spoken = sounds.spoken_span(whole, tables)
   if 0 < spoken.size < whole.size { words.text_of(spoken) } else { none }
 }
 
@@ -113,8 +114,8 @@ spec fn Book.whole_reading(self, fan: Fan) -> Reading? {
 }
 
 // Only if nothing answers the whole name is the book asked for the shortened one.
-spec fn Book.is_due(self, reading: Reading?, fan: Fan, pronunciations: Tables) -> Bool {
-  if @whole_reading(fan) is none and shortened(fan.glyphs, pronunciations) is some(short) {
+spec fn Book.is_due(self, reading: Reading?, fan: Fan, tables: Tables) -> Bool {
+  if @whole_reading(fan) is none and shortened(fan.glyphs, tables) is some(short) {
     any Glyphs.of_nickname(asked) returned glyphs {
       asked == short and reading == @row_reading(Name.of(short, glyphs), fan.id)
     }
@@ -126,7 +127,7 @@ spec fn Book.is_due(self, reading: Reading?, fan: Fan, pronunciations: Tables) -
 // **Decorations around a name never change its reading,** unless it has nothing else.
 pub proof fn decorations_change_nothing(
   book: Book,
-  pronunciations: Tables,
+  tables: Tables,
   fan: Fan,
   decorated: Fan,
   start: Size,
@@ -147,7 +148,7 @@ pub proof fn decorations_change_nothing(
     book.whole_reading(decorated) == book.whole_reading(fan)
   }
 
-  claim shortened(decorated.glyphs, pronunciations) == shortened(fan.glyphs, pronunciations)
+  claim shortened(decorated.glyphs, tables) == shortened(fan.glyphs, tables)
 
   prove every at, glyph in fan.glyphs { decorated.glyphs[start + at] == glyph }
   prove words.without_trailing_decorations(decorated.glyphs).size
@@ -159,35 +160,30 @@ pub proof fn decorations_change_nothing(
 }
 
 // Each fan has the reading that's due to them, and nothing else about the list has changed.
-pub spec fn Book.has_answered(
-  self,
-  listed: [Fan],
-  answered: [Fan],
-  pronunciations: Tables,
-) -> Bool {
+pub spec fn Book.has_answered(self, listed: [Fan], answered: [Fan], tables: Tables) -> Bool {
   answered.size == listed.size and every at, fan in listed {
     answered[at] == Fan { ..fan, reading: answered[at].reading }
-      and @is_due(answered[at].reading, fan, pronunciations)
+      and @is_due(answered[at].reading, fan, tables)
   }
 }
 
-pub fn Book.answer(self, edit listed: [Fan], pronunciations: Tables) {
-  claim @has_answered(old listed, listed, pronunciations)
+pub fn Book.answer(self, edit listed: [Fan], tables: Tables) {
+  claim @has_answered(old listed, listed, tables)
   claim every rows: List<(Int, roster.Row)> {
     if fans.are_fans_of(old listed, rows) { fans.are_fans_of(listed, rows) }
   }
 
-  for edit fan in listed { fan.reading = @reading_for(fan, pronunciations) }
+  for edit fan in listed { fan.reading = @reading_for(fan, tables) }
 }
 
-fn Book.reading_for(self, fan: Fan, pronunciations: Tables) -> Reading? {
-  claim @is_due(result, fan, pronunciations)
+fn Book.reading_for(self, fan: Fan, tables: Tables) -> Reading? {
+  claim @is_due(result, fan, tables)
 
   if fan.reading is some(own) { return own }
   if @reading(Name.of(fan.nickname, fan.glyphs), fan.id) is some(whole) { return whole }
 
   // The rest is read afresh, since the @ of "ෆ @J-Hope" is only a frame once it opens the name.
-  short = try shortened(fan.glyphs, pronunciations)
+  short = try shortened(fan.glyphs, tables)
   @reading(Name.of(short, Glyphs.of_nickname(short)), fan.id)
 }
 

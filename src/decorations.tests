@@ -3,8 +3,8 @@
 import random
 import unicode
 import ./glyphs { Glyph, Glyphs }
-import ./samples { chars_with }
-import ./sounds { Tables }
+import ./samples { chars_with, read_aloud, sound_of }
+import ./tables { Tables }
 import ./words
 
 // NOTES.md counts these symbols as words, since a reader would say them.
@@ -52,9 +52,7 @@ const sides: List<Text> =
 
 // The cue and the timing mustn't change either.
 fn reads_alike(tables: Tables, name: Str, decorated: Str) -> Bool {
-  (plain, fancy) = (Glyphs.of_nickname(name), Glyphs.of_nickname(decorated))
-  tables.final_sound(fancy) == tables.final_sound(plain)
-    and tables.speech(fancy) == tables.speech(plain)
+  read_aloud(decorated, tables) == read_aloud(name, tables)
 }
 
 // Faces and amounts are told from the plain text, which spellings.tests checks, and never from the
@@ -85,17 +83,15 @@ fn completions(name: Str) -> Set<Text> {
 // Returns the decorations that are handled wrongly after the name. One that completes a face or an
 // amount has to be queried, since the sample tables list none. Any other has to change nothing.
 fn misread_closings(tables: Tables, name: Str, closings: [Text]) -> List<Text> {
-  (plain, completing) = (Glyphs.of_nickname(name), completions(name))
-  (sound, speech) = (tables.final_sound(plain), tables.speech(plain))
+  (expected, completing) = (read_aloud(name, tables), completions(name))
   closings.filter(closing => {
-    fancy = Glyphs.of_nickname(name + closing)
     if not completing.is_empty()
         and Glyphs.of_nickname(closing).first() is some(first)
         and completing.has(first.text) {
-      return tables.final_sound(fancy) is not :unlisted(_)
+      return sound_of(name + closing, tables) is not :unlisted(_)
     }
 
-    tables.final_sound(fancy) != sound or tables.speech(fancy) != speech
+    read_aloud(name + closing, tables) != expected
   })
 }
 
@@ -186,7 +182,7 @@ fn misread_frames(
 ) -> List<Text> {
   opened = start + opening + name
   is_right = if opens_face_or_amount(opening, name) {
-    tables.final_sound(Glyphs.of_nickname(opened)) is :unlisted(_)
+    sound_of(opened, tables) is :unlisted(_)
   } else {
     reads_alike(tables, start + name, opened)
   }
@@ -304,18 +300,17 @@ const emoji_letters: List<Text> = ["ℹ", "Ⓜ", "㊗", "㊙", "🅰", "🅱", "
 test "a mark that makes the last character an emoji makes it a decoration" {
   tables = samples.tables()
   letter = each(emoji_letters)
-  expect tables.final_sound(Glyphs.of_nickname("민지{letter}")) is :unlisted(_)
-  expect tables.final_sound(Glyphs.of_nickname("민지{letter}\u{fe0f}")) == :known(:vowel)
-  expect tables.final_sound(Glyphs.of_nickname("민지7\u{fe0f}")) == :known(:rieul)
-  expect tables.final_sound(Glyphs.of_nickname("민지7\u{fe0f}\u{20e3}")) == :known(:vowel)
+  expect sound_of("민지{letter}", tables) is :unlisted(_)
+  expect sound_of("민지{letter}\u{fe0f}", tables) == :known(:vowel)
+  expect sound_of("민지7\u{fe0f}", tables) == :known(:rieul)
+  expect sound_of("민지7\u{fe0f}\u{20e3}", tables) == :known(:vowel)
 }
 
 test "an accent is part of the letter before it" {
   tables = samples.tables()
   mark = each("\u{301}", "\u{331}")
-  expect tables.final_sound(Glyphs.of_nickname("Moon{mark}")) is :unlisted(_)
-  expect tables.final_sound(Glyphs.of_nickname("{each("민준", "Moon♡", "3")}{mark}"))
-    == :known(:consonant)
+  expect sound_of("Moon{mark}", tables) is :unlisted(_)
+  expect sound_of("{each("민준", "Moon♡", "3")}{mark}", tables) == :known(:consonant)
 }
 
 test "an alphabet's marks are part of its own words, and decorations after any other" {
@@ -332,27 +327,25 @@ test "an alphabet's marks are part of its own words, and decorations after any o
   )
 
   for mark in chars_with("M").filter(char => unicode.script(char) == script) {
-    expect tables.final_sound(Glyphs.of_nickname("{letter}{mark}"))
-      == :unlisted(unicode.nfc("{letter}{mark}"))
+    expect sound_of("{letter}{mark}", tables) == :unlisted(unicode.nfc("{letter}{mark}"))
     for name in ["Moon", "ㅋㅋ", "ガク", "星", "Луна", "민지", "20"] {
       expect reads_alike(tables, name, "{name}{mark}")
     }
   }
 }
 
-expect samples.tables().final_sound(Glyphs.of_nickname("민준･ﾟ✧ﾞ")) == :known(:consonant)
+expect sound_of("민준･ﾟ✧ﾞ", samples.tables()) == :known(:consonant)
 
 test "an invisible mark after a foreign word isn't part of it" {
-  expect samples.tables()
-      .final_sound(Glyphs.of_nickname("Luna{each("\u{17b5}", "\u{180b}", "\u{2065}")}"))
-    == :known(:vowel)
+  mark = each("\u{17b5}", "\u{180b}", "\u{2065}")
+  expect sound_of("Luna{mark}", samples.tables()) == :known(:vowel)
 }
 
 test "a symbol that may be spoken is queried, and never skipped" {
   tables = samples.tables()
   for char in symbols().filter(is_spoken) {
     plain = if char is '％' | '﹪' { "%" } else { unicode.lower("{char}") }
-    expect tables.final_sound(Glyphs.of_nickname("민지{char}")) == :unlisted(plain)
+    expect sound_of("민지{char}", tables) == :unlisted(plain)
   }
 }
 
@@ -365,7 +358,7 @@ test "a symbol that stands for letters, digits or a percentage is queried, unles
 
   for char in spelled + "٪؉؊‱".char_list() {
     if emoji.has(char) or is_new(char) { continue }
-    expect (char, tables.final_sound(Glyphs.of_nickname("민지2{char}"))) is (_, :unlisted(_))
+    expect (char, sound_of("민지2{char}", tables)) is (_, :unlisted(_))
   }
 }
 
@@ -374,7 +367,7 @@ test "a number with a currency or a degree sign is queried, but the sign alone i
   number = each("7", "20", "1,000", "3.10")
   for sign in signs {
     for amount in ["{number}{sign}", "{sign}{number}", "{number}{sign}{number}"] {
-      expect (amount, tables.final_sound(Glyphs.of_nickname("민지 {amount}♡"))) is (_, :unlisted(_))
+      expect (amount, sound_of("민지 {amount}♡", tables)) is (_, :unlisted(_))
     }
 
     if not sign.chars.any(is_spoken) { expect reads_alike(tables, "{number}♡", "{number}♡{sign}") }
@@ -385,7 +378,7 @@ test "a number with a currency or a degree sign is queried, but the sign alone i
 test "a symbol that Python may not know is skipped or queried" {
   tables = samples.tables()
   for char in symbols().filter(is_new) {
-    sound = tables.final_sound(Glyphs.of_nickname("민지{char}"))
+    sound = sound_of("민지{char}", tables)
     expect sound == :known(:vowel) or sound == :unlisted("{char}")
   }
 }

@@ -1,10 +1,9 @@
 // An emoticon's digit or letter is part of a picture. These tests call the real Python, with tables
 // that list every digit and letter, so that one that's read by mistake has a sound.
 import unicode
-import ./glyphs { Glyphs }
-import ./samples { chars_with }
-import ./sounds { FinalSound, Tables }
-import ./tables
+import ./samples { chars_with, read_aloud, sound_of }
+import ./sounds { FinalSound }
+import ./tables { Tables }
 
 const mouths: List<Text> = ["0", "3", "o", "D", "P", "v", "w", "ω", "д", "ㅅ", "ㅁ", "０", "Ｏ"]
 
@@ -43,26 +42,26 @@ const names: List<Text> = ["민지", "민준", "하늘 ", "Luna ", "민지2♡",
 test "a name that ends in a face is queried, and the table can answer that" {
   (listed, name) = (with_alphabet(), each(names))
   for face in faces() {
-    glyphs = Glyphs.of_nickname(name + face)
-    sound = listed.final_sound(glyphs)
+    sound = sound_of(name + face, listed)
     expect (face, sound) is (_, :unlisted(_))
-    if sound is :unlisted(word) { expect listing([word]).final_sound(glyphs) == :known(:rieul) }
+    if sound is :unlisted(word) {
+      expect sound_of(name + face, listing([word])) == :known(:rieul)
+    }
   }
 }
 
 test "the table can answer a word that begins like a face, since only a name has a frame" {
   word = each("@j-hope", "*-x.y", ">o<v")
-  name = Glyphs.of_nickname("민지{word}")
-  expect with_alphabet().final_sound(name) == :unlisted(word)
-  expect listing([word]).final_sound(name) == :known(:rieul)
+  name = "민지{word}"
+  expect sound_of(name, with_alphabet()) == :unlisted(word)
+  expect sound_of(name, listing([word])) == :known(:rieul)
 }
 
 test "a typed heart is a decoration" {
   (listed, name) = (with_alphabet(), each(names + ["Luna", "Zxq", "20"]))
   for heart in ["<3", "</3", "<333", "<3<3", "＜３", "♡<3", "<3$"] {
     for tail in ["", "♡", " ~", "7️⃣"] {
-      expect listed.final_sound(Glyphs.of_nickname(name + heart + tail))
-        == listed.final_sound(Glyphs.of_nickname(name))
+      expect sound_of(name + heart + tail, listed) == sound_of(name, listed)
     }
   }
 }
@@ -74,16 +73,14 @@ test "a typed heart directly before a letter is read as any other heart is" {
   ]
   for heart in ["<3", "</3", "<333", "<3<3", "＜３"] {
     for word in following + faces().filter(face => unicode.is_letter(face.char_list()[0])) {
-      (typed, drawn) =
-        (Glyphs.of_nickname("{start}{heart}{word}"), Glyphs.of_nickname("{start}♡{word}"))
-      expect (word, listed.final_sound(typed)) == (word, listed.final_sound(drawn))
-      expect (word, listed.speech(typed)) == (word, listed.speech(drawn))
+      (typed, drawn) = ("{start}{heart}{word}", "{start}♡{word}")
+      expect (word, read_aloud(typed, listed)) == (word, read_aloud(drawn, listed))
     }
   }
 }
 
 // Like any symbol, a heart doesn't end a word.
-expect with_alphabet().final_sound(Glyphs.of_nickname("Zxq<3Luna")) == :unlisted("zxq<3luna")
+expect sound_of("Zxq<3Luna", with_alphabet()) == :unlisted("zxq<3luna")
 
 // The letters that Unicode says to show as nothing are the Hangul fillers. U+2800 is the blank
 // Braille pattern.
@@ -98,12 +95,10 @@ test "any blank is read as a space, before, inside or after a heart, a face or a
     chars = ending.char_list().map(char => "{char}")
     for at in 0..=chars.size {
       (before, after) = ("민지" + chars[..at].join(""), chars[at..].join(""))
-      spaced = Glyphs.of_nickname("{before} {after}")
-      expected = (listed.final_sound(spaced), listed.speech(spaced))
+      expected = read_aloud("{before} {after}", listed)
       for blank in blanks {
         name = "{before}{blank}{after}"
-        glyphs = Glyphs.of_nickname(name)
-        expect (name, (listed.final_sound(glyphs), listed.speech(glyphs))) == (name, expected)
+        expect (name, read_aloud(name, listed)) == (name, expected)
       }
     }
   }
@@ -132,5 +127,5 @@ test "a number or an initial that's no face is still read" {
     ("-3-2", :unlisted("3-2")),
     ("0.0.2", :unlisted("0.0.2")),
   )
-  expect with_alphabet().final_sound(Glyphs.of_nickname("민지{ending}")) == expected
+  expect sound_of("민지{ending}", with_alphabet()) == expected
 }

@@ -11,8 +11,7 @@ import ./roster { Row }
 import ./script { Line, Query, Script }
 import ./segments { Pace }
 import ./sheets
-import ./sounds { Tables }
-import ./tables
+import ./tables { Tables, parse_digits, parse_words }
 import ./templates
 
 type Positive = u32 where it > 0, "must be at least 1"
@@ -143,23 +142,23 @@ fn run(options: Options) -> Text {
         any load_book(_, _) returned names { names.has_answered(parsed, given, used) }
       }
     })
-      and (any tables.parse_digits(_) returned parsed { used.digits == parsed })
-      and any tables.parse_words(_) returned parsed { used.words == parsed }
+      and (any parse_digits(_) returned parsed { used.digits == parsed })
+      and any parse_words(_) returned parsed { used.words == parsed }
   }
 
-  readings = Tables {
-    digits: load(options.digits.path(), text => tables.parse_digits(text)),
-    words: load(options.words.path(), text => tables.parse_words(text)),
+  tables = Tables {
+    digits: load(options.digits.path(), text => parse_digits(text)),
+    words: load(options.words.path(), text => parse_words(text)),
   }
 
-  choices = load(options.templates.path(), text => templates.parse(text, readings.silent_words()))
+  choices = load(options.templates.path(), text => templates.parse(text, tables.silent_words()))
   var listed = load(options.fans.path(), text => fans.parse(text, choices))
   if options.names is some(file) {
-    load_book(file.path(), may_be_missing: options.add_queries).answer(edit listed, readings)
+    load_book(file.path(), may_be_missing: options.add_queries).answer(edit listed, tables)
   }
 
   // Filling here lets the list be freed before the lines are packed.
-  filled = script.fill(listed, readings)
+  filled = script.fill(listed, tables)
   proof fans.order_is_ignored(
     listed,
     filled.lines.map(line => line.fan) + filled.queries.map(query => query.fan),

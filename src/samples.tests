@@ -2,7 +2,8 @@
 import unicode
 import ./glyphs { Glyphs }
 import ./readings { Reading }
-import ./sounds { Pronunciation, Tables }
+import ./sounds { FinalSound, Speech }
+import ./tables { Pronunciation, Tables }
 
 // Reads entries such as "1=일 2=이".
 pub fn entries(text: Str) -> Map<Text, Reading> {
@@ -34,6 +35,16 @@ pub fn tables() -> Tables {
     digits: entries("0=공 1=일 2=이 3=삼 4=사 5=오 6=육 7=칠 8=팔 9=구 10=십 1000=천 1004=천사"),
     words: word_entries("luna=루나 moon=문 angel=엔젤 me=미 s=에스 2ne1=투애니원 ㅋㅋ=크크"),
   }
+}
+
+pub fn sound_of(nickname: Str, listed: Tables) -> FinalSound {
+  sounds.final_sound(Glyphs.of_nickname(nickname), listed)
+}
+
+// Returns all that the script takes from a name: its final sound, its timing and its cue.
+pub fn read_aloud(nickname: Str, listed: Tables) -> (FinalSound, Speech) {
+  glyphs = Glyphs.of_nickname(nickname)
+  (sounds.final_sound(glyphs, listed), sounds.speech_of(glyphs, listed))
 }
 
 pub fn chars_with(property: Str) -> List<Char> {

@@ -2,7 +2,8 @@
 import ./fans { Fan }
 import ./hangul
 import ./particles { Ending }
-import ./sounds { FinalSound, Speech, Tables }
+import ./sounds { FinalSound, Speech }
+import ./tables { Tables }
 import ./words { without_trailing_decorations }
 
 pub data Line { fan: Fan, text: Text, cue: Text?, syllables: Size }
@@ -13,14 +14,18 @@ pub data Query { fan: Fan, unlisted: Text? }
 pub data Script { lines: List<Line>, queries: List<Query> }
 
 fn final_sound(fan: Fan, tables: Tables) -> FinalSound {
-  claim if fan.reading is none { result == tables.final_sound(fan.glyphs) }
+  claim if fan.reading is none { result == sounds.final_sound(fan.glyphs, tables) }
   claim if fan.reading is some(given) { result == :known(given.ending) }
 
-  if fan.reading is some(given) { :known(given.ending) } else { tables.final_sound(fan.glyphs) }
+  if fan.reading is some(given) {
+    :known(given.ending)
+  } else {
+    sounds.final_sound(fan.glyphs, tables)
+  }
 }
 
 fn name_speech(fan: Fan, tables: Tables) -> Speech {
-  given = fan.reading else return tables.speech(fan.glyphs)
+  given = fan.reading else return sounds.speech_of(fan.glyphs, tables)
   Speech { syllables: given.syllables(), cue: given.text }
 }
 
@@ -37,7 +42,7 @@ spec fn Line.is_timed(self, ending: Ending, tables: Tables) -> Bool {
   name = if @fan.reading is some(given) {
     given.text.char_count()
   } else {
-    tables.syllables(@fan.glyphs)
+    sounds.text_syllables(@fan.glyphs, tables)
   }
 
   particle = if @fan.template.particle is some(chosen) {
@@ -46,18 +51,18 @@ spec fn Line.is_timed(self, ending: Ending, tables: Tables) -> Bool {
     0
   }
 
-  @syllables == name + particle + tables.syllables(@fan.template.glyphs)
+  @syllables == name + particle + sounds.text_syllables(@fan.template.glyphs, tables)
 }
 
 fn line_for(fan: Fan, ending: Ending, tables: Tables) -> Line {
   claim if final_sound(fan, tables) == :known(ending) { result.name_ends_in(ending) }
   claim result.is_timed(ending, tables)
-  claim if tables.has_silent_word(fan.glyphs) { result.cue is not none }
+  claim if sounds.has_silent_word(fan.glyphs, tables) { result.cue is not none }
 
   name = name_speech(fan, tables)
   syllables = name.syllables
     + fan.template.particle_after(ending).char_count()
-    + tables.speech(fan.template.glyphs).syllables
+    + sounds.speech_of(fan.template.glyphs, tables).syllables
   Line { fan, text: fan.template.fill(fan.nickname, ending), cue: name.cue, syllables }
 }
 
@@ -85,7 +90,7 @@ pub fn fill(fans: [Fan], tables: Tables) -> Script {
 
   // A name with a silent word has a cue, so that the performer knows to skip it.
   claim every line in result.lines {
-    if tables.has_silent_word(line.fan.glyphs) { line.cue is not none }
+    if sounds.has_silent_word(line.fan.glyphs, tables) { line.cue is not none }
   }
 
   // A query names the word that's missing, or says that there's no word at all.

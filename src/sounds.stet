@@ -6,17 +6,8 @@ import ./hangul
 import ./numbers
 import ./particles { Ending }
 import ./readings { Reading }
+import ./tables { Tables }
 import ./words { is_decoration, is_digit, is_syllable, text_of, without_trailing_decorations }
-
-// What the words table says of a word. A silent one is printed, but the performer skips it. Every
-// other word is spoken, listed or not. A decoration is no word, so it's neither.
-pub type Pronunciation = spoken(Reading) | silent
-
-pub data Tables { digits: Map<Text, Reading> = Map(), words: Map<Text, Pronunciation> = Map() }
-
-pub fn Tables.silent_words(self) -> List<Text> {
-  @words.filter_map((word, entry) => if entry is :silent { copy word } else { none })
-}
 
 // The digits that a word ends with, unless decorations join them to other digits, as in 3.10.
 spec fn final_number(word: [Glyph]) -> [Glyph]? {
@@ -28,10 +19,8 @@ spec fn final_number(word: [Glyph]) -> [Glyph]? {
 
 type Part = hangul(Reading) | listed(Reading) | silent | unknown([Glyph])
 
-fn Tables.entry(self, word: [Glyph]) -> Pronunciation? { @words.get(text_of(word)) }
-
-fn Tables.look_up(self, word: [Glyph]) -> Part {
-  match @entry(word) {
+fn look_up(word: [Glyph], tables: Tables) -> Part {
+  match tables.entry(word) {
     some(:spoken(reading)) => :listed(reading)
     some(:silent) => :silent
     none => :unknown(word)
@@ -40,29 +29,29 @@ fn Tables.look_up(self, word: [Glyph]) -> Part {
 
 // A word takes as many syllables as its reading has, none if it's silent, or else one for each
 // letter.
-spec fn Tables.listed_syllables(self, word: [Glyph]) -> Int {
-  match @words.get(text_of(word)) {
+spec fn listed_syllables(word: [Glyph], tables: Tables) -> Int {
+  match tables.words.get(text_of(word)) {
     some(:spoken(reading)) => reading.text.char_count()
     some(:silent) => 0
     none => words.without_decorations(word).size
   }
 }
 
-spec fn Tables.word_syllables(self, word: [Glyph]) -> Int {
+spec fn word_syllables(word: [Glyph], tables: Tables) -> Int {
   if every glyph in word { glyph.kind is :syllable(_) } { return word.size }
-  if @words.has(text_of(word)) { return @listed_syllables(word) }
-  number = final_number(word) else return @listed_syllables(word)
+  if tables.words.has(text_of(word)) { return listed_syllables(word, tables) }
+  number = final_number(word) else return listed_syllables(word, tables)
   stem = without_trailing_decorations(word[..word.size - number.size])
-  (if stem.is_empty() { 0 } else { @listed_syllables(stem) })
-    + if numbers.ending_of(number, @digits) is none {
+  (if stem.is_empty() { 0 } else { listed_syllables(stem, tables) })
+    + if numbers.ending_of(number, tables.digits) is none {
       number.size
     } else {
-      numbers.syllables_in(numbers.entries_for(number, @digits))
+      numbers.syllables_in(numbers.entries_for(number, tables.digits))
     }
 }
 
-pub spec fn Tables.syllables(self, glyphs: [Glyph]) -> Int {
-  words.split(glyphs).sum(word => @word_syllables(word))
+pub spec fn text_syllables(glyphs: [Glyph], tables: Tables) -> Int {
+  words.split(glyphs).sum(word => word_syllables(word, tables))
 }
 
 spec fn syllables_of(part: Part) -> Int {
@@ -78,20 +67,20 @@ spec fn ending_of(part: Part?) -> Ending? {
 }
 
 // A silent word is one silent part, and any other word's last part is spoken.
-spec fn Tables.is_read_as(self, word: [Glyph], parts: [Part]) -> Bool {
-  if @is_marked_silent(word) { return parts == [:silent] }
+spec fn is_read_as(word: [Glyph], parts: [Part], tables: Tables) -> Bool {
+  if tables.is_marked_silent(word) { return parts == [:silent] }
   parts.last() is some(last) and last is not :silent
 }
 
 // Returns the word as one part, or as two if it's a name followed by a number, such as Luna7.
 // Letters are only looked up as a whole word, since the end of "Rhyme" doesn't sound like "me".
-fn Tables.read_word(self, word: [Glyph]) -> List<Part> {
+fn read_word(word: [Glyph], tables: Tables) -> List<Part> {
   claim result.size > 0
   claim if words.is_word(word) {
-    result.sum(part => syllables_of(part)) == @word_syllables(word)
+    result.sum(part => syllables_of(part)) == word_syllables(word, tables)
   }
 
-  claim if words.is_word(word) { @is_read_as(word, result) }
+  claim if words.is_word(word) { is_read_as(word, result, tables) }
   claim if words.is_word(word) and word.last()?.kind is some(:syllable(ending)) {
     ending_of(result.last()) == ending
   }
@@ -99,15 +88,15 @@ fn Tables.read_word(self, word: [Glyph]) -> List<Part> {
   claim if Reading.of_hangul(word) is some(reading) { result == [:hangul(reading)] }
   claim if word.last() is some(last) and last.kind is :letter | :digit {
     part = result[result.size - 1]
-    if @words.get(text_of(word)) is some(:spoken(reading)) {
+    if tables.words.get(text_of(word)) is some(:spoken(reading)) {
       part == :listed(reading)
-    } else if @words.get(text_of(word)) is some(:silent) {
+    } else if tables.words.get(text_of(word)) is some(:silent) {
       result == [:silent]
     } else if final_number(word) is some(number) {
-      if numbers.reading_of(number, @digits) is some(reading) {
-        part == :listed(reading) and numbers.ending_of(number, @digits) == reading.ending
+      if numbers.reading_of(number, tables.digits) is some(reading) {
+        part == :listed(reading) and numbers.ending_of(number, tables.digits) == reading.ending
       } else {
-        part == :unknown(number) and numbers.ending_of(number, @digits) is none
+        part == :unknown(number) and numbers.ending_of(number, tables.digits) is none
       }
     } else {
       part == :unknown(word)
@@ -116,7 +105,7 @@ fn Tables.read_word(self, word: [Glyph]) -> List<Part> {
 
   if Reading.of_hangul(word) is some(reading) { return [:hangul(reading)] }
 
-  whole = @look_up(word)
+  whole = look_up(word, tables)
   number_start = words.start_of_last_run(word, is_digit)
   if whole is :listed(_) | :silent or number_start == word.size { return [whole] }
 
@@ -126,13 +115,13 @@ fn Tables.read_word(self, word: [Glyph]) -> List<Part> {
 
   digits = word[number_start..]
   prove final_number(word) == digits
-  number: Part = if numbers.reading_of(digits, @digits) is some(read) {
+  number: Part = if numbers.reading_of(digits, tables.digits) is some(read) {
     :listed(read)
   } else {
     :unknown(digits)
   }
 
-  if stem.is_empty() { [number] } else { [@look_up(stem), number] }
+  if stem.is_empty() { [number] } else { [look_up(stem, tables), number] }
 }
 
 pub type FinalSound =
@@ -140,32 +129,28 @@ pub type FinalSound =
   | unlisted(Text)  // The tables lack this word or number.
   | nothing_spoken  // There's nothing but decorations and silent words.
 
-spec fn Tables.is_marked_silent(self, word: [Glyph]) -> Bool {
-  @entry(word) is some(:silent) and every glyph in word { glyph.kind is not :syllable(_) }
-}
-
 // The name up to the end of its last word that isn't silent.
-spec fn Tables.without_silent_end(self, glyphs: [Glyph]) -> [Glyph] {
+spec fn without_silent_end(glyphs: [Glyph], tables: Tables) -> [Glyph] {
   claim result.size <= glyphs.size
 
   name = without_trailing_decorations(glyphs)
-  if name.is_empty() or not @is_marked_silent(words.last_word(name)) { return name }
-  @without_silent_end(name[..name.size - words.last_word(name).size])
+  if name.is_empty() or not tables.is_marked_silent(words.last_word(name)) { return name }
+  without_silent_end(name[..name.size - words.last_word(name).size], tables)
 }
 
-pub fn Tables.final_sound(self, glyphs: [Glyph]) -> FinalSound {
+pub fn final_sound(glyphs: [Glyph], tables: Tables) -> FinalSound {
   claim never panics
-  claim (result is :nothing_spoken) == @without_silent_end(glyphs).is_empty()
+  claim (result is :nothing_spoken) == without_silent_end(glyphs, tables).is_empty()
 
   // **Never guessed.** The sound comes from the last syllable that's spoken, or else from a table.
-  claim if @without_silent_end(glyphs).last() is some(last) {
-    word = words.last_word(@without_silent_end(glyphs))
+  claim if without_silent_end(glyphs, tables).last() is some(last) {
+    word = words.last_word(without_silent_end(glyphs, tables))
     if last.kind is :syllable(ending) {
       result == :known(ending)
-    } else if @words.get(text_of(word)) is some(:spoken(reading)) {
+    } else if tables.words.get(text_of(word)) is some(:spoken(reading)) {
       result == :known(reading.ending)
     } else if final_number(word) is some(number) {
-      if numbers.ending_of(number, @digits) is some(ending) {
+      if numbers.ending_of(number, tables.digits) is some(ending) {
         result == :known(ending)
       } else {
         result is :unlisted(missing) and missing == text_of(number)
@@ -176,21 +161,22 @@ pub fn Tables.final_sound(self, glyphs: [Glyph]) -> FinalSound {
   }
 
   claim if result is :known(ending) {
-    ending_of(@read_word(words.last_word(@without_silent_end(glyphs))).last()) == ending
+    ending_of(read_word(words.last_word(without_silent_end(glyphs, tables)), tables).last())
+      == ending
   }
 
   var name = without_trailing_decorations(glyphs)
   while not name.is_empty() {
     decreases name.size
     invariant if name.last() is some(last) { not is_decoration(last) }
-    invariant @without_silent_end(name) == @without_silent_end(glyphs)
+    invariant without_silent_end(name, tables) == without_silent_end(glyphs, tables)
 
     prove without_trailing_decorations(name) == name
     word = words.last_word(name)
     prove words.is_word(word)
-    parts = @read_word(word)
-    prove (parts[parts.size - 1] is :silent) == @is_marked_silent(word)
-    prove if not @is_marked_silent(word) { @without_silent_end(glyphs) == name }
+    parts = read_word(word, tables)
+    prove (parts[parts.size - 1] is :silent) == tables.is_marked_silent(word)
+    prove if not tables.is_marked_silent(word) { without_silent_end(glyphs, tables) == name }
     match parts[parts.size - 1] {
       :hangul(reading) | :listed(reading) => return :known(reading.ending)
       :unknown(missing) => return :unlisted(text_of(missing))
@@ -202,15 +188,15 @@ pub fn Tables.final_sound(self, glyphs: [Glyph]) -> FinalSound {
 }
 
 // Returns the name from the first thing in it that's spoken to the last.
-pub fn Tables.spoken_span(self, glyphs: [Glyph]) -> [Glyph] {
+pub fn spoken_span(glyphs: [Glyph], tables: Tables) -> [Glyph] {
   var name = words.without_outer_decorations(glyphs)
   for word in reverse words.split(glyphs) {
-    if @read_word(word) is not [:silent] { break }
+    if read_word(word, tables) is not [:silent] { break }
     name = without_trailing_decorations(name[..name.size - word.size])
   }
 
   for word in words.split(name) {
-    match @read_word(word) {
+    match read_word(word, tables) {
       [:silent] => name = words.without_outer_decorations(name[word.size..])
       [:silent, _number] => return name[words.start_of_last_run(word, is_digit)..]
       else => break
@@ -231,7 +217,7 @@ pub proof fn last_digit_decides(tables: Tables, name: [Glyph], start: Size) {
   require name[name.size - 1].text != "0"
   require not tables.words.has(text_of(name[start..]))
     and not tables.digits.has(text_of(name[start..]))
-  claim tables.final_sound(name) == :known(tables.digits[name[name.size - 1].text].ending)
+  claim final_sound(name, tables) == :known(tables.digits[name[name.size - 1].text].ending)
 
   number = name[start..]
   prove without_trailing_decorations(name) == name
@@ -247,7 +233,7 @@ pub proof fn last_digit_decides(tables: Tables, name: [Glyph], start: Size) {
 pub proof fn decorations_change_nothing(tables: Tables, name: [Glyph], decorated: [Glyph]) {
   require name.size <= decorated.size and decorated[..name.size] == name
   require every at in name.size..decorated.size { decorated[at].kind is :gap | :ornament }
-  claim tables.final_sound(decorated) == tables.final_sound(name)
+  claim final_sound(decorated, tables) == final_sound(name, tables)
 }
 
 // `cue` tells the performer how to read the text. It's none if the tables had nothing to add.
@@ -289,20 +275,22 @@ fn cue_for(parts: [Part]) -> Text? {
   spoken.join(" ")
 }
 
-spec fn Tables.spoken_words(self, glyphs: [Glyph]) -> [[Glyph]] {
-  words.split(glyphs).filter(word => not @is_marked_silent(word))
+spec fn spoken_words(glyphs: [Glyph], tables: Tables) -> [[Glyph]] {
+  words.split(glyphs).filter(word => not tables.is_marked_silent(word))
 }
 
-pub spec fn Tables.has_silent_word(self, glyphs: [Glyph]) -> Bool {
-  any word in words.split(glyphs) { @is_marked_silent(word) }
+pub spec fn has_silent_word(glyphs: [Glyph], tables: Tables) -> Bool {
+  any word in words.split(glyphs) { tables.is_marked_silent(word) }
 }
 
-fn Tables.parts(self, glyphs: [Glyph]) -> List<Part> {
-  claim result.sum(part => syllables_of(part)) == @syllables(glyphs)
-  claim if @final_sound(glyphs) is :known(ending) { ending_of(last_spoken(result)) == ending }
+fn parts_of(glyphs: [Glyph], tables: Tables) -> List<Part> {
+  claim result.sum(part => syllables_of(part)) == text_syllables(glyphs, tables)
+  claim if final_sound(glyphs, tables) is :known(ending) {
+    ending_of(last_spoken(result)) == ending
+  }
 
   claim every word in words.split(glyphs) {
-    if @is_marked_silent(word) { result.has(:silent) }
+    if tables.is_marked_silent(word) { result.has(:silent) }
   }
 
   claim if result.last() is some(:hangul(reading)) {
@@ -311,11 +299,11 @@ fn Tables.parts(self, glyphs: [Glyph]) -> List<Part> {
   }
 
   all_words = words.split(glyphs)
-  parts = all_words.flat_map(word => @read_word(word))
-  prove if all_words.last() is some(word) { parts.last() == @read_word(word).last() }
-  spec pieces = all_words.map(word => @read_word(word))
+  parts = all_words.flat_map(word => read_word(word, tables))
+  prove if all_words.last() is some(word) { parts.last() == read_word(word, tables).last() }
+  spec pieces = all_words.map(word => read_word(word, tables))
   prove parts == pieces.flat_map(piece => piece) by {
-    flat_map_same(all_words, word => @read_word(word), pieces, piece => piece)
+    flat_map_same(all_words, word => read_word(word, tables), pieces, piece => piece)
   }
 
   prove every piece in pieces {
@@ -323,18 +311,18 @@ fn Tables.parts(self, glyphs: [Glyph]) -> List<Part> {
   }
 
   prove every at, word in all_words {
-    if @is_marked_silent(word) { pieces[at] == [:silent] }
+    if tables.is_marked_silent(word) { pieces[at] == [:silent] }
   }
 
-  proof parts_add_up(self, all_words, word => @read_word(word))
-  proof last_spoken_word_decides(self, glyphs, pieces)
+  proof parts_add_up(tables, all_words, word => read_word(word, tables))
+  proof last_spoken_word_decides(tables, glyphs, pieces)
 
   parts
 }
 
-pub fn Tables.speech(self, glyphs: [Glyph]) -> Speech {
+pub fn speech_of(glyphs: [Glyph], tables: Tables) -> Speech {
   // **The cue ends in the name's final sound.** Only a name that ends in Hangul can go without one.
-  claim if @final_sound(glyphs) is :known(ending) {
+  claim if final_sound(glyphs, tables) is :known(ending) {
     if result.cue is some(cue) {
       hangul.ends_in(cue, ending)
     } else {
@@ -342,11 +330,11 @@ pub fn Tables.speech(self, glyphs: [Glyph]) -> Speech {
     }
   }
 
-  claim result.syllables == @syllables(glyphs)
+  claim result.syllables == text_syllables(glyphs, tables)
 
   // **A silent word takes no time,** and there's a cue to tell the performer to skip it.
-  claim result.syllables == @spoken_words(glyphs).sum(word => @word_syllables(word))
-  claim if @has_silent_word(glyphs) { result.cue is not none }
+  claim result.syllables == spoken_words(glyphs, tables).sum(word => word_syllables(word, tables))
+  claim if has_silent_word(glyphs, tables) { result.cue is not none }
 
   // **No Hangul goes untimed,** whatever is around it.
   claim result.syllables >= glyphs.count(is_syllable)
@@ -354,8 +342,8 @@ pub fn Tables.speech(self, glyphs: [Glyph]) -> Speech {
     result.syllables == glyphs.count(is_syllable)
   }
 
-  parts = @parts(glyphs)
-  proof silence_is_untimed(self, words.split(glyphs))
-  proof hangul_is_timed(self, words.split(glyphs))
+  parts = parts_of(glyphs, tables)
+  proof silence_is_untimed(tables, words.split(glyphs))
+  proof hangul_is_timed(tables, words.split(glyphs))
   Speech { syllables: parts.sum(part => part.syllables()), cue: cue_for(parts) }
 }

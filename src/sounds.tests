@@ -1,8 +1,8 @@
 import ./glyphs { Glyphs }
-import ./samples
+import ./samples { sound_of }
 
-fn sound(name: Str) -> FinalSound { samples.tables().final_sound(Glyphs.of_nickname(name)) }
-fn speech(name: Str) -> Speech { samples.tables().speech(Glyphs.of_nickname(name)) }
+fn sound(name: Str) -> FinalSound { sound_of(name, samples.tables()) }
+fn speech(name: Str) -> Speech { speech_of(Glyphs.of_nickname(name), samples.tables()) }
 
 test "Hangul needs no table" {
   expect sound(each("민지", "Zxq공주", "7호")) == :known(:vowel)
@@ -19,7 +19,7 @@ test "a foreign word ends as its reading does" {
 test "a word finds its own entry in any case, width or font" {
   tables = Tables { words: samples.word_entries("kane=케인 kané=카네 ガク=가쿠 ke$ha=케샤 ⓙⓔ=제") }
   name = each("𝓚𝓪𝓷𝓮\u{301}", "Ｋａｎｅ\u{301}", "ｶﾞｸ", "Ｋｅ＄ｈａ", "Ⓙⓔ")
-  expect tables.final_sound(Glyphs.of_nickname(name)) == :known(:vowel)
+  expect sound_of(name, tables) == :known(:vowel)
 }
 
 test "a number ends as its reading does" {
@@ -44,8 +44,7 @@ test "a number needs just the entries that it's read by" {
     ("500", :unlisted("500")),
     ("70", :unlisted("70")),
   )
-  expect tables.final_sound(Glyphs.of_nickname("{each("", "민지", "Zxq", "Zxq-")}{number}"))
-    == expected
+  expect sound_of("{each("", "민지", "Zxq", "Zxq-")}{number}", tables) == expected
 }
 
 test "part of a word is never taken for the word" {
@@ -59,7 +58,7 @@ test "an unknown end isn't skipped for the Hangul before it" {
 }
 
 expect sound(each("", "  ", "♡♡♡", "\u{3164}")) == :nothing_spoken
-expect Tables {}.final_sound(Glyphs.of_nickname("민지7")) == :unlisted("7")
+expect sound_of("민지7", Tables {}) == :unlisted("7")
 
 test "trailing decorations change nothing" {
   name = each("민지", "하늘", "Moon", "Luna7", "20", "Zxq", "")
@@ -124,7 +123,7 @@ test "a name ends as its last word that isn't silent does" {
     ("ෆ", :nothing_spoken),
     ("♡ㅋㅋ ෆ♡", :nothing_spoken),
   )
-  expect with_silent_words().final_sound(Glyphs.of_nickname(name)) == expected
+  expect sound_of(name, with_silent_words()) == expected
 }
 
 test "a silent word takes no time, and makes a cue that leaves it out" {
@@ -135,5 +134,5 @@ test "a silent word takes no time, and makes a cue that leaves it out" {
     ("ㅋㅋ-7", 1, "칠"),
     ("Zxq ෆ 공주", 5, "zxq 공주"),
   )
-  expect with_silent_words().speech(Glyphs.of_nickname(name)) == Speech { syllables, cue }
+  expect speech_of(Glyphs.of_nickname(name), with_silent_words()) == Speech { syllables, cue }
 }

@@ -2,9 +2,8 @@
 // the ways of typing it from Stet's own Unicode tables.
 import unicode
 import ./glyphs { Glyphs }
-import ./samples { chars_with }
-import ./sounds { Tables }
-import ./tables
+import ./samples { chars_with, sound_of }
+import ./tables { Tables }
 import ./words
 
 fn key(text: Str) -> Text { words.text_of(Glyphs.of_nickname(text)) }
@@ -38,10 +37,10 @@ test "a letter is the same in either case" {
 
 test "a query is answered by adding the word that it names to the table" {
   for letter in cased + styled_letters + "ガｶ星ㅋﾻ%％".char_list() {
-    name = Glyphs.of_nickname("민지x{letter}")
-    :unlisted(word) = Tables {}.final_sound(name) else panic("empty tables lack every word")
+    name = "민지x{letter}"
+    :unlisted(word) = sound_of(name, Tables {}) else panic("empty tables lack every word")
     answered = Tables { words: tables.parse_words("written,reading\n{word},별\n") }
-    expect answered.final_sound(name) == :known(:rieul)
+    expect sound_of(name, answered) == :known(:rieul)
   }
 }
 

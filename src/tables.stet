@@ -1,11 +1,26 @@
-// Reads the agency's pronunciation tables.
+// The agency's pronunciation tables, and how their files are read.
 import csv
 import unicode
 import ./glyphs { Glyph, Glyphs }
 import ./readings { Reading }
 import ./sheets { Mistake }
-import ./sounds { Pronunciation }
 import ./words
+
+// What the words table says of a word. A silent one is printed, but the performer skips it. Every
+// other word is spoken, listed or not. A decoration is no word, so it's neither.
+pub type Pronunciation = spoken(Reading) | silent
+
+pub data Tables { digits: Map<Text, Reading> = Map(), words: Map<Text, Pronunciation> = Map() }
+
+pub fn Tables.silent_words(self) -> List<Text> {
+  @words.filter_map((word, entry) => if entry is :silent { copy word } else { none })
+}
+
+pub fn Tables.entry(self, word: [Glyph]) -> Pronunciation? { @words.get(words.text_of(word)) }
+
+pub spec fn Tables.is_marked_silent(self, word: [Glyph]) -> Bool {
+  @entry(word) is some(:silent) and every glyph in word { glyph.kind is not :syllable(_) }
+}
 
 table Kind | rule: Str {
   digits   | "must be a number, with nothing but digits"
