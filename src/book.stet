@@ -3,11 +3,11 @@ import csv
 import unicode
 import ./fans { Fan }
 import ./glyphs { Glyph, Glyphs }
+import ./lookup
 import ./readings { Reading }
 import ./roster
 import ./script { Query }
 import ./sheets { Mistake }
-import ./sounds
 import ./tables { Tables }
 import ./words
 
@@ -98,7 +98,7 @@ pub fn parse(text: Str) -> Book {
 // Returns the name without the silent words at its ends, unless it has none or has nothing else.
 fn shortened(glyphs: [Glyph], tables: Tables) -> Text? {
   whole = words.without_outer_decorations(glyphs)
-  spoken = sounds.spoken_span(whole, tables)
+  spoken = lookup.spoken_span(whole, tables)
   if 0 < spoken.size < whole.size { words.text_of(spoken) } else { none }
 }
 

@@ -2,7 +2,8 @@
 import unicode
 import ./glyphs { Glyphs }
 import ./readings { Reading }
-import ./sounds { FinalSound, Speech }
+import ./sounds { FinalSound }
+import ./speech { Speech }
 import ./tables { Pronunciation, Tables }
 
 // Reads entries such as "1=일 2=이".
@@ -44,7 +45,7 @@ pub fn sound_of(nickname: Str, listed: Tables) -> FinalSound {
 // Returns all that the script takes from a name: its final sound, its timing and its cue.
 pub fn read_aloud(nickname: Str, listed: Tables) -> (FinalSound, Speech) {
   glyphs = Glyphs.of_nickname(nickname)
-  (sounds.final_sound(glyphs, listed), sounds.speech_of(glyphs, listed))
+  (sounds.final_sound(glyphs, listed), Speech.of(glyphs, listed))
 }
 
 pub fn chars_with(property: Str) -> List<Char> {

@@ -2,8 +2,10 @@
 import ./fans { Fan }
 import ./hangul
 import ./particles { Ending }
-import ./sounds { FinalSound, Speech }
+import ./sounds { FinalSound }
+import ./speech { Speech }
 import ./tables { Tables }
+import ./timing
 import ./words { without_trailing_decorations }
 
 pub data Line { fan: Fan, text: Text, cue: Text?, syllables: Size }
@@ -25,7 +27,7 @@ fn final_sound(fan: Fan, tables: Tables) -> FinalSound {
 }
 
 fn name_speech(fan: Fan, tables: Tables) -> Speech {
-  given = fan.reading else return sounds.speech_of(fan.glyphs, tables)
+  given = fan.reading else return Speech.of(fan.glyphs, tables)
   Speech { syllables: given.syllables(), cue: given.text }
 }
 
@@ -42,7 +44,7 @@ spec fn Line.is_timed(self, ending: Ending, tables: Tables) -> Bool {
   name = if @fan.reading is some(given) {
     given.text.char_count()
   } else {
-    sounds.text_syllables(@fan.glyphs, tables)
+    timing.text_syllables(@fan.glyphs, tables)
   }
 
   particle = if @fan.template.particle is some(chosen) {
@@ -51,18 +53,18 @@ spec fn Line.is_timed(self, ending: Ending, tables: Tables) -> Bool {
     0
   }
 
-  @syllables == name + particle + sounds.text_syllables(@fan.template.glyphs, tables)
+  @syllables == name + particle + timing.text_syllables(@fan.template.glyphs, tables)
 }
 
 fn line_for(fan: Fan, ending: Ending, tables: Tables) -> Line {
   claim if final_sound(fan, tables) == :known(ending) { result.name_ends_in(ending) }
   claim result.is_timed(ending, tables)
-  claim if sounds.has_silent_word(fan.glyphs, tables) { result.cue is not none }
+  claim if speech.has_silent_word(fan.glyphs, tables) { result.cue is not none }
 
   name = name_speech(fan, tables)
   syllables = name.syllables
     + fan.template.particle_after(ending).char_count()
-    + sounds.speech_of(fan.template.glyphs, tables).syllables
+    + Speech.of(fan.template.glyphs, tables).syllables
   Line { fan, text: fan.template.fill(fan.nickname, ending), cue: name.cue, syllables }
 }
 
@@ -90,7 +92,7 @@ pub fn fill(fans: [Fan], tables: Tables) -> Script {
 
   // A name with a silent word has a cue, so that the performer knows to skip it.
   claim every line in result.lines {
-    if sounds.has_silent_word(line.fan.glyphs, tables) { line.cue is not none }
+    if speech.has_silent_word(line.fan.glyphs, tables) { line.cue is not none }
   }
 
   // A query names the word that's missing, or says that there's no word at all.

@@ -1,8 +1,9 @@
 import ./glyphs { Glyphs }
 import ./samples { sound_of }
+import ./speech { Speech }
 
 fn sound(name: Str) -> FinalSound { sound_of(name, samples.tables()) }
-fn speech(name: Str) -> Speech { speech_of(Glyphs.of_nickname(name), samples.tables()) }
+fn speech_of(name: Str) -> Speech { Speech.of(Glyphs.of_nickname(name), samples.tables()) }
 
 test "Hangul needs no table" {
   expect sound(each("민지", "Zxq공주", "7호")) == :known(:vowel)
@@ -68,11 +69,11 @@ test "trailing decorations change nothing" {
 }
 
 test "the cue gives the reading that the particle was chosen for" {
-  expect speech("★민지 팬★") == Speech { syllables: 3, cue: none }
-  expect speech("Luna7♡") == Speech { syllables: 3, cue: "루나 칠" }
-  expect speech("민지2000") == Speech { syllables: 4, cue: "민지 이천" }
-  expect speech("0412 1004 10") == Speech { syllables: 7, cue: "공사일이 천사 십" }
-  expect speech("Z.x.q_Moon") == Speech { syllables: 4, cue: "z.x.q 문" }
+  expect speech_of("★민지 팬★") == Speech { syllables: 3, cue: none }
+  expect speech_of("Luna7♡") == Speech { syllables: 3, cue: "루나 칠" }
+  expect speech_of("민지2000") == Speech { syllables: 4, cue: "민지 이천" }
+  expect speech_of("0412 1004 10") == Speech { syllables: 7, cue: "공사일이 천사 십" }
+  expect speech_of("Z.x.q_Moon") == Speech { syllables: 4, cue: "z.x.q 문" }
 }
 
 test "an emoticon isn't read as a number or a letter" {
@@ -95,7 +96,7 @@ test "a Tibetan mark that decorates a foreign word isn't part of it" {
 test "a Hangul filler beside a heart, a face or an amount is read as a space" {
   filler = each("\u{3164}", "\u{ffa0}", "\u{115f}", "\u{1160}")
   expect sound("민지<3{filler}") == :known(:vowel)
-  expect speech("민지<3{filler}") == Speech { syllables: 2, cue: none }
+  expect speech_of("민지<3{filler}") == Speech { syllables: 2, cue: none }
   expect sound("민지:3{filler}") == :unlisted(":3")
   expect sound("민지100${filler}") == :unlisted("100$")
   expect sound("민지{filler}0_0") == :unlisted("0_0")
@@ -134,5 +135,5 @@ test "a silent word takes no time, and makes a cue that leaves it out" {
     ("ㅋㅋ-7", 1, "칠"),
     ("Zxq ෆ 공주", 5, "zxq 공주"),
   )
-  expect speech_of(Glyphs.of_nickname(name), with_silent_words()) == Speech { syllables, cue }
+  expect Speech.of(Glyphs.of_nickname(name), with_silent_words()) == Speech { syllables, cue }
 }
