@@ -53,6 +53,7 @@ test "a row matches only a whole name" {
 
 expect matches("민준", "ෆ민준ෆ") and not matches("민준ෆ", each("민준", "ෆ민준ෆ"))
 expect matches("7살", each("ෆ7살", "ෆ ෆ♡7살")) and not matches("살", "ෆ7살")
+expect matches("7 ෆ 별", "ෆ7 ෆ 별") and not matches("별", "ෆ7 ෆ 별")
 expect matches("C#", "C")
 expect matches("Dark Star", "Dark{each("\t", "\u{3164}", "\u{2800}")}Star")
 expect matches("별", "\u{1107}\u{1167}\u{11af}")

@@ -7,15 +7,15 @@ import ./tables { Tables }
 import ./timing
 import ./words { is_decoration, is_digit, text_of, without_trailing_decorations }
 
-// A word, or one half of a word that ends in a number.
-pub type Part = hangul(Reading) | listed(Reading) | silent | unknown([Glyph])
+// A word, or one half of a word that ends in a number. A part with no reading keeps its glyphs.
+pub type Part = hangul(Reading) | listed(Reading) | silent([Glyph]) | unknown([Glyph])
 
 pub fn Part.syllables(self) -> Size {
   claim result == timing.syllables_of(self)
 
   match self {
     :hangul(reading) | :listed(reading) => reading.syllables()
-    :silent => 0
+    :silent(_) => 0
     :unknown(word) => word.count(glyph => not is_decoration(glyph))  // This is only for timing.
   }
 }
@@ -23,7 +23,7 @@ pub fn Part.syllables(self) -> Size {
 pub fn Part.text(self) -> Text? {
   match self {
     :hangul(reading) | :listed(reading) => reading.text
-    :silent => none
+    :silent(_) => none
     :unknown(word) => text_of(word)
   }
 }
@@ -42,14 +42,14 @@ pub spec fn ending_of(part: Part?) -> Ending? {
 
 // A silent word is one silent part, and any other word's last part is spoken.
 pub spec fn is_read_as(word: [Glyph], parts: [Part], tables: Tables) -> Bool {
-  if tables.is_marked_silent(word) { return parts == [:silent] }
-  parts.last() is some(last) and last is not :silent
+  if tables.is_marked_silent(word) { return parts == [:silent(word)] }
+  parts.last() is some(last) and last is not :silent(_)
 }
 
 fn look_up(word: [Glyph], tables: Tables) -> Part {
   match tables.entry(word) {
     some(:spoken(reading)) => :listed(reading)
-    some(:silent) => :silent
+    some(:silent) => :silent(word)
     none => :unknown(word)
   }
 }
@@ -73,7 +73,7 @@ pub fn read_word(word: [Glyph], tables: Tables) -> List<Part> {
     if tables.words.get(text_of(word)) is some(:spoken(reading)) {
       part == :listed(reading)
     } else if tables.words.get(text_of(word)) is some(:silent) {
-      result == [:silent]
+      result == [:silent(word)]
     } else if final_number(word) is some(number) {
       if numbers.reading_of(number, tables.digits) is some(reading) {
         part == :listed(reading) and numbers.ending_of(number, tables.digits) == reading.ending
@@ -89,7 +89,7 @@ pub fn read_word(word: [Glyph], tables: Tables) -> List<Part> {
 
   whole = look_up(word, tables)
   number_start = words.start_of_last_run(word, is_digit)
-  if whole is :listed(_) | :silent or number_start == word.size { return [whole] }
+  if whole is :listed(_) | :silent(_) or number_start == word.size { return [whole] }
 
   // The digits that end 1,000 or 3.10 aren't a number of their own.
   stem = without_trailing_decorations(word[..number_start])
@@ -110,16 +110,17 @@ pub fn read_word(word: [Glyph], tables: Tables) -> List<Part> {
 pub fn spoken_span(glyphs: [Glyph], tables: Tables) -> [Glyph] {
   var name = words.without_outer_decorations(glyphs)
   for word in reverse words.split(glyphs) {
-    if read_word(word, tables) is not [:silent] { break }
+    if read_word(word, tables) is not [:silent(_)] { break }
     name = without_trailing_decorations(name[..name.size - word.size])
   }
 
+  // A word may begin with a silent part and still be spoken, as ෆ7 is, so only that part is
+  // dropped.
   for word in words.split(name) {
-    match read_word(word, tables) {
-      [:silent] => name = words.without_outer_decorations(name[word.size..])
-      [:silent, _number] => return name[words.start_of_last_run(word, is_digit)..]
-      else => break
-    }
+    parts = read_word(word, tables)
+    :silent(skipped) = parts[0] else break
+    name = words.without_outer_decorations(name[skipped.size..])
+    if parts.size > 1 { break }
   }
 
   name

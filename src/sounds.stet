@@ -58,12 +58,12 @@ pub fn final_sound(glyphs: [Glyph], tables: Tables) -> FinalSound {
     word = words.last_word(name)
     prove words.is_word(word)
     parts = lookup.read_word(word, tables)
-    prove (parts[parts.size - 1] is :silent) == tables.is_marked_silent(word)
+    prove (parts[parts.size - 1] is :silent(_)) == tables.is_marked_silent(word)
     prove if not tables.is_marked_silent(word) { without_silent_end(glyphs, tables) == name }
     match parts[parts.size - 1] {
       :hangul(reading) | :listed(reading) => return :known(reading.ending)
       :unknown(missing) => return :unlisted(text_of(missing))
-      :silent => name = without_trailing_decorations(name[..name.size - word.size])
+      :silent(_) => name = without_trailing_decorations(name[..name.size - word.size])
     }
   }
 

@@ -10,20 +10,20 @@ import ./words { is_syllable, without_trailing_decorations }
 // `cue` tells the performer how to read the text. It's none if the tables had nothing to add.
 pub data Speech { syllables: Size, cue: Text? }
 
-spec fn last_spoken(parts: [Part]) -> Part? { parts.filter(part => part is not :silent).last() }
+spec fn last_spoken(parts: [Part]) -> Part? { parts.filter(part => part is not :silent(_)).last() }
 
 fn cue_for(parts: [Part]) -> Text? {
-  claim (result is not none) == parts.any(part => part is :listed(_) | :silent)
+  claim (result is not none) == parts.any(part => part is :listed(_) | :silent(_))
   claim if result is some(cue) and last_spoken(parts) is some(:hangul(reading) | :listed(reading)) {
     hangul.ends_in(cue, reading.ending)
   }
 
   // **A silent word adds nothing to the cue,** not even a space.
   claim if result is some(cue) {
-    cue == parts.filter(part => part is not :silent).map(part => part.text() else "").join(" ")
+    cue == parts.filter(part => part is not :silent(_)).map(part => part.text() else "").join(" ")
   }
 
-  if not parts.any(part => part is :listed(_) | :silent) { return none }
+  if not parts.any(part => part is :listed(_) | :silent(_)) { return none }
   spoken = parts.filter_map(part => part.text())
   spoken.join(" ")
 }
@@ -43,7 +43,7 @@ fn parts_of(glyphs: [Glyph], tables: Tables) -> List<Part> {
   }
 
   claim every word in words.split(glyphs) {
-    if tables.is_marked_silent(word) { result.has(:silent) }
+    if tables.is_marked_silent(word) { result.has(:silent(word)) }
   }
 
   claim if result.last() is some(:hangul(reading)) {
@@ -60,11 +60,11 @@ fn parts_of(glyphs: [Glyph], tables: Tables) -> List<Part> {
   }
 
   prove every piece in pieces {
-    if piece == [:silent] { parts.has(:silent) }
+    if piece is [only] { parts.has(only) }
   }
 
   prove every at, word in all_words {
-    if tables.is_marked_silent(word) { pieces[at] == [:silent] }
+    if tables.is_marked_silent(word) { pieces[at] == [:silent(word)] }
   }
 
   proof timing.parts_add_up(tables, all_words, word => read_word(word, tables))

@@ -35,7 +35,7 @@ pub spec fn text_syllables(glyphs: [Glyph], tables: Tables) -> Int {
 pub spec fn syllables_of(part: Part) -> Int {
   match part {
     :hangul(reading) | :listed(reading) => reading.text.char_count()
-    :silent => 0
+    :silent(_) => 0
     :unknown(word) => without_decorations(word).size
   }
 }
