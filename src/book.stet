@@ -19,6 +19,8 @@ fn Name.of(nickname: Str, glyphs: [Glyph]) -> Name {
   if trimmed.is_empty() { :decorations(nickname) } else { :trimmed(words.text_of(trimmed)) }
 }
 
+fn Name.of_fan(fan: Fan) -> Name { Name.of(fan.nickname, fan.glyphs) }
+
 // Whom a row is for. With a blank id, that's every fan who has the name.
 data Owner { name: Name, id: Text }
 
@@ -102,69 +104,51 @@ fn shortened(glyphs: [Glyph], tables: Tables) -> Text? {
   if 0 < spoken.size < whole.size { words.text_of(spoken) } else { none }
 }
 
+// These spec functions say which reading is due, and the find functions below do the finding.
+//
 // The row with a fan's id comes first, and then the row with none.
-spec fn Book.row_reading(self, name: Name, id: Text) -> Reading? {
+spec fn Book.due_from_rows(self, name: Name, id: Text) -> Reading? {
   if @entries.get(Owner { name, id })?.reading is some(personal) { return personal }
   @entries.get(Owner { name, id: "" })?.reading
 }
 
 // A fan's own reading comes before any row.
-spec fn Book.whole_reading(self, fan: Fan) -> Reading? {
-  fan.reading else @row_reading(Name.of(fan.nickname, fan.glyphs), fan.id)
+spec fn Book.due_to_whole_name(self, fan: Fan) -> Reading? {
+  fan.reading else @due_from_rows(Name.of_fan(fan), fan.id)
 }
 
 // Only if nothing answers the whole name is the book asked for the shortened one.
-spec fn Book.is_due(self, reading: Reading?, fan: Fan, tables: Tables) -> Bool {
-  if @whole_reading(fan) is none and shortened(fan.glyphs, tables) is some(short) {
+spec fn Book.is_due_to_fan(self, reading: Reading?, fan: Fan, tables: Tables) -> Bool {
+  if @due_to_whole_name(fan) is none and shortened(fan.glyphs, tables) is some(short) {
     any Glyphs.of_nickname(asked) returned glyphs {
-      asked == short and reading == @row_reading(Name.of(short, glyphs), fan.id)
+      asked == short and reading == @due_from_rows(Name.of(short, glyphs), fan.id)
     }
   } else {
-    reading == @whole_reading(fan)
+    reading == @due_to_whole_name(fan)
   }
-}
-
-// **Decorations around a name never change its reading,** unless it has nothing else.
-pub proof fn decorations_change_nothing(
-  book: Book,
-  tables: Tables,
-  fan: Fan,
-  decorated: Fan,
-  start: Size,
-) {
-  require decorated.id == fan.id and decorated.reading == fan.reading
-  require any glyph in fan.glyphs { glyph.kind is not :gap | :ornament }
-  require start + fan.glyphs.size <= decorated.glyphs.size
-  require every at, glyph in decorated.glyphs {
-    if start <= at < start + fan.glyphs.size {
-      glyph == fan.glyphs[at - start]
-    } else {
-      glyph.kind is :gap | :ornament
-    }
-  }
-
-  claim if Name.of(fan.nickname, fan.glyphs) returns _
-      and Name.of(decorated.nickname, decorated.glyphs) returns _ {
-    book.whole_reading(decorated) == book.whole_reading(fan)
-  }
-
-  claim shortened(decorated.glyphs, tables) == shortened(fan.glyphs, tables)
-
-  prove every at, glyph in fan.glyphs { decorated.glyphs[start + at] == glyph }
-  prove words.without_trailing_decorations(decorated.glyphs).size
-    == start + words.without_trailing_decorations(fan.glyphs).size
-  prove words.without_outer_decorations(decorated.glyphs).size
-    == words.without_outer_decorations(fan.glyphs).size
-  prove words.without_outer_decorations(decorated.glyphs)
-    == words.without_outer_decorations(fan.glyphs)
 }
 
 // Each fan has the reading that's due to them, and nothing else about the list has changed.
 pub spec fn Book.has_answered(self, listed: [Fan], answered: [Fan], tables: Tables) -> Bool {
   answered.size == listed.size and every at, fan in listed {
     answered[at] == Fan { ..fan, reading: answered[at].reading }
-      and @is_due(answered[at].reading, fan, tables)
+      and @is_due_to_fan(answered[at].reading, fan, tables)
   }
+}
+
+fn Book.find_in_rows(self, name: Name, id: Str) -> Reading? {
+  @entries.get(Owner { name, id })?.reading else @entries.get(Owner { name, id: "" })?.reading
+}
+
+fn Book.find_for_fan(self, fan: Fan, tables: Tables) -> Reading? {
+  claim @is_due_to_fan(result, fan, tables)
+
+  if fan.reading is some(own) { return own }
+  if @find_in_rows(Name.of_fan(fan), fan.id) is some(whole) { return whole }
+
+  // The rest is read afresh, since the @ of "ෆ @J-Hope" is only a frame once it opens the name.
+  short = try shortened(fan.glyphs, tables)
+  @find_in_rows(Name.of(short, Glyphs.of_nickname(short)), fan.id)
 }
 
 pub fn Book.answer(self, edit listed: [Fan], tables: Tables) {
@@ -173,26 +157,11 @@ pub fn Book.answer(self, edit listed: [Fan], tables: Tables) {
     if fans.are_fans_of(old listed, rows) { fans.are_fans_of(listed, rows) }
   }
 
-  for edit fan in listed { fan.reading = @reading_for(fan, tables) }
-}
-
-fn Book.reading_for(self, fan: Fan, tables: Tables) -> Reading? {
-  claim @is_due(result, fan, tables)
-
-  if fan.reading is some(own) { return own }
-  if @reading(Name.of(fan.nickname, fan.glyphs), fan.id) is some(whole) { return whole }
-
-  // The rest is read afresh, since the @ of "ෆ @J-Hope" is only a frame once it opens the name.
-  short = try shortened(fan.glyphs, tables)
-  @reading(Name.of(short, Glyphs.of_nickname(short)), fan.id)
-}
-
-fn Book.reading(self, name: Name, id: Str) -> Reading? {
-  @entries.get(Owner { name, id })?.reading else @entries.get(Owner { name, id: "" })?.reading
+  for edit fan in listed { fan.reading = @find_for_fan(fan, tables) }
 }
 
 fn Book.needs_row(self, fan: Fan) -> Bool {
-  name = Name.of(fan.nickname, fan.glyphs)
+  name = Name.of_fan(fan)
   not fan.nickname.is_empty()
     and not @entries.has(Owner { name, id: fan.id })
     and not @entries.has(Owner { name, id: "" })
@@ -201,23 +170,19 @@ fn Book.needs_row(self, fan: Fan) -> Bool {
 // Returns the names that need a row, each as its first fan submitted it.
 fn Book.missing_names(self, queries: [Query]) -> Map<Name, Text> {
   claim every query in queries {
-    if @needs_row(query.fan) { result.has(Name.of(query.fan.nickname, query.fan.glyphs)) }
+    if @needs_row(query.fan) { result.has(Name.of_fan(query.fan)) }
   }
 
   claim every name, nickname in result {
     any query in queries {
-      @needs_row(query.fan)
-        and nickname == query.fan.nickname
-        and name == Name.of(nickname, query.fan.glyphs)
+      @needs_row(query.fan) and nickname == query.fan.nickname and name == Name.of_fan(query.fan)
     }
   }
 
   var missing = Map<Name, Text>()
   for query in queries {
     fan = query.fan
-    if @needs_row(fan) {
-      _ = missing.get_or_insert(Name.of(fan.nickname, fan.glyphs), fan.nickname)
-    }
+    if @needs_row(fan) { _ = missing.get_or_insert(Name.of_fan(fan), fan.nickname) }
   }
 
   missing
@@ -248,4 +213,38 @@ pub fn with_queries(text: Str, queries: [Query]) -> Extended {
   }
 
   Extended { text: extended, rows_added: missing.size }
+}
+
+// **Decorations around a name never change its reading,** unless it has nothing else.
+pub proof fn decorations_change_nothing(
+  book: Book,
+  tables: Tables,
+  fan: Fan,
+  decorated: Fan,
+  start: Size,
+) {
+  require decorated.id == fan.id and decorated.reading == fan.reading
+  require any glyph in fan.glyphs { glyph.kind is not :gap | :ornament }
+  require start + fan.glyphs.size <= decorated.glyphs.size
+  require every at, glyph in decorated.glyphs {
+    if start <= at < start + fan.glyphs.size {
+      glyph == fan.glyphs[at - start]
+    } else {
+      glyph.kind is :gap | :ornament
+    }
+  }
+
+  claim if Name.of_fan(fan) returns _ and Name.of_fan(decorated) returns _ {
+    book.due_to_whole_name(decorated) == book.due_to_whole_name(fan)
+  }
+
+  claim shortened(decorated.glyphs, tables) == shortened(fan.glyphs, tables)
+
+  prove every at, glyph in fan.glyphs { decorated.glyphs[start + at] == glyph }
+  prove words.without_trailing_decorations(decorated.glyphs).size
+    == start + words.without_trailing_decorations(fan.glyphs).size
+  prove words.without_outer_decorations(decorated.glyphs).size
+    == words.without_outer_decorations(fan.glyphs).size
+  prove words.without_outer_decorations(decorated.glyphs)
+    == words.without_outer_decorations(fan.glyphs)
 }
