@@ -3,7 +3,7 @@ import ./samples
 import ./templates
 
 fn fans_of(rows: Str) -> List<Fan> {
-  fans.parse("id,nickname,reading\n{rows}", templates.parse("template\n\{name}\n"))
+  fans.parse("id,nickname,reading\n{rows}", templates.parse("template\n\{name}\n", []))
 }
 
 fn parse_rows(rows: Str) -> Book { parse("nickname,reading,id\n{rows}") }

@@ -2,7 +2,7 @@ import csv
 import ./samples { chars_with }
 
 fn parse_rows(rows: Str) -> List<Fan> {
-  choices = templates.parse("kind,template\n,A\{name}\n,B\{name}\ngift,G\{name}\n")
+  choices = templates.parse("kind,template\n,A\{name}\n,B\{name}\ngift,G\{name}\n", [])
   parse("id,nickname,kind,reading\n{rows}", choices)
 }
 
@@ -46,7 +46,7 @@ test "a kind with no template is reported with the line that names it" {
 }
 
 test "the blank kind needs a template only if a fan ends up with it" {
-  choices = templates.parse("kind,template\ngift,G\{name}\n")
+  choices = templates.parse("kind,template\ngift,G\{name}\n", [])
   list = "id,nickname,kind\n1,가,\n1,가,gift\n1,가,\n"
   expect parse(list, choices).map(fan => fan.template.before) == ["G"]
   expect parse("{list}2,나,\n2,나,\n", choices) fails Mistake {
@@ -113,14 +113,14 @@ test "a tab is trimmed from an id, and is a mistake inside one" {
 test "a column is found in any case, and with spaces around its name" {
   kind = each("kind", "Kind", " kind", "KIND\u{a0}")
   reading = each("reading", "Reading", " reading", "reading ")
-  choices = templates.parse("{kind},template\n,A\{name}\ngift,G\{name}\n")
+  choices = templates.parse("{kind},template\n,A\{name}\ngift,G\{name}\n", [])
   fans = parse("id,nickname,{kind},{reading},note,Note\n1,민지7,gift,민지세븐,,\n", choices)
   expect fans.map(fan => fan.template.before) == ["G"]
   expect fans.map(fan => fan.reading?.text) == ["민지세븐"]
 }
 
 test "two columns that could both be the reading are refused" {
-  choices = templates.parse("template\n\{name}\n")
+  choices = templates.parse("template\n\{name}\n", [])
   expect parse("id,nickname,reading,Reading\n1,Zxq,,직스\n", choices) fails csv.ParseError {
     line: 1,
     kind: :duplicate_column,

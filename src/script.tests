@@ -2,7 +2,7 @@ import ./samples
 import ./templates
 
 fn script_for(rows: Str) -> Script {
-  choices = templates.parse("template\n\{name:으로/로} 10번 결정!\n")
+  choices = templates.parse("template\n\{name:으로/로} 10번 결정!\n", [])
   fill(fans.parse("id,nickname,reading\n{rows}", choices), samples.tables())
 }
 
@@ -24,7 +24,7 @@ test "a fan's own reading answers a query, and outranks the tables" {
 }
 
 test "a line is timed for the words on both sides of the name, and for the particle that's used" {
-  choices = templates.parse("template\n오늘은 Luna \{name:이랑/랑} Zxq 2000♡\n")
+  choices = templates.parse("template\n오늘은 Luna \{name:이랑/랑} Zxq 2000♡\n", [])
   listed = fans.parse("id,nickname,reading\na,민지,\nb,하늘,\nc,7,행운의 칠\n", choices)
   expect fill(listed, samples.tables()).lines.map(line => line.syllables)
     == [5 + 2 + 1 + 5, 5 + 2 + 2 + 5, 5 + 4 + 2 + 5]

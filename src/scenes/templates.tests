@@ -1,5 +1,6 @@
 // Runs the command on templates with particles.
 import server/scenarios { run_command }
+import /src/fixed_particles { message_for }
 import /src/main { Inputs, expect_result, files, printed, refusal, silent_words, with_inputs }
 
 test "fans take the templates in turn, even one who's queried" with scenarios {
@@ -48,10 +49,7 @@ test "a particle in one form is refused behind a typed heart or a silent word" w
   accepted = ",\{name}<3 아주 고마워\n,\{name}ෆ 아주 고마워\n,\{name}님ෆ 고마워\n"
   expect_result(
     Inputs { fans: "f1,소라,,\n", templates: "{accepted},{template}\n", more_words: silent_words },
-    refusal(
-      "templates.csv: line 5: a particle after the name needs both forms, as in {slot}, "
-        + "and an ordinary word needs a space before it"
-    ),
+    refusal("templates.csv: line 5: {message_for(slot)}"),
   )
 }
 
