@@ -8,14 +8,8 @@ fn fans_of(rows: Str) -> List<Fan> {
 
 fn parse_rows(rows: Str) -> Book { parse("nickname,reading,id\n{rows}") }
 
-fn with_silent_word() -> Tables {
-  var pronunciations = samples.tables()
-  pronunciations.words["ෆ"] = :silent
-  pronunciations
-}
-
 fn readings(book: Book, take listed: List<Fan>) -> List<Text?> {
-  book.answer(edit listed, with_silent_word())
+  book.answer(edit listed, samples.tables_with_silent("ෆ"))
   listed.map(fan => fan.reading?.text)
 }
 
@@ -112,8 +106,8 @@ test "only the id column is optional" {
 }
 
 fn script_with(text: Str, take listed: List<Fan>) -> script.Script {
-  parse(text).answer(edit listed, with_silent_word())
-  script.fill(listed, with_silent_word())
+  parse(text).answer(edit listed, samples.tables_with_silent("ෆ"))
+  script.fill(listed, samples.tables_with_silent("ෆ"))
 }
 
 fn added_to(text: Str, rows: Str) -> Text? {

@@ -3,7 +3,7 @@
 import random
 import unicode
 import ./glyphs { Glyph, Glyphs }
-import ./samples { chars_with, read_aloud, sound_of }
+import ./samples { chars_with, keycaps, plain_text, read_aloud, sound_of, without_selector }
 import ./tables { Tables }
 import ./words
 
@@ -39,8 +39,8 @@ const families: List<List<Text>> = [
   texts(chars_with("Default_Ignorable_Code_Point").filter(char => Int(char) <= 0xffff)),
   texts(chars_with("Default_Ignorable_Code_Point").filter(char => Int(char) > 0xffff)),
   ["_", "\u{332}", "\u{333}", "\u{335}", "\u{336}", "\u{338}"],  // underlines and strikes
-  chars_with("Emoji").filter(char => Int(char) >= 0x80).map(char => "{char}\u{fe0f}"),
-  "0123456789#*".char_list().flat_map(key => ["{key}\u{fe0f}\u{20e3}", "{key}\u{20e3}"]),
+  samples.emoji,
+  keycaps.flat_map(keycap => [keycap, without_selector(keycap)]),
   ["👍🏽", "👩‍👩‍👧", "🇰🇷", "❤️‍🔥", "🏴\u{e0067}\u{e0062}\u{e0073}\u{e0063}\u{e0074}\u{e007f}"],
 ]
 
@@ -55,15 +55,13 @@ fn reads_alike(tables: Tables, name: Str, decorated: Str) -> Bool {
   read_aloud(decorated, tables) == read_aloud(name, tables)
 }
 
-// Faces and amounts are told from the plain text, which spellings.tests checks, and never from the
-// kinds that the code gives it.
-fn plain_text(text: Str) -> Text { words.text_of(Glyphs.of_nickname(text)) }
-
 fn is_mouth(char: Char) -> Bool {
   char is '0' | '3' | 'a'..='z' | 'α'..='ω' | 'а'..='я' | 'ㄱ'..='ㅣ'
 }
 
 // Returns the symbols that would complete a face, as in -3-, or an amount, as in 20$.
+// Faces and amounts are told from the plain text, which spellings.tests checks, and never from the
+// kinds that the code gives it.
 fn completions(name: Str) -> Set<Text> {
   plain = plain_text(name)
   var symbols = Set<Text>()
@@ -158,6 +156,9 @@ test "no run of decorations changes how any text is read" (
   }
 }
 
+const eyes = ": ; = ^ > * + @ ° • ・ ˘ ´ ≧ -_-"
+const noses: List<Text> = ["", "-", "_", "'"]
+
 // Says whether the decorations before a name make a face of it, as in :D, or an amount, as in $20.
 fn opens_face_or_amount(opening: Str, name: Str) -> Bool {
   (left, right) = (plain_text(opening), plain_text(name))
@@ -166,11 +167,8 @@ fn opens_face_or_amount(opening: Str, name: Str) -> Bool {
   }
 
   [mouth] = right.char_list() else return false
-  is_mouth(mouth)
-    and eyes.words().any(eye => ["", "-", "_", "'"].any(nose => left.ends_with(eye + nose)))
+  is_mouth(mouth) and eyes.words().any(eye => noses.any(nose => left.ends_with(eye + nose)))
 }
-
-const eyes = ": ; = ^ > * + @ ° • ・ ˘ ´ ≧ -_-"
 
 // Returns the names that are handled wrongly, of those that the opening and each closing make.
 fn misread_frames(
@@ -204,7 +202,7 @@ test "no frame of common symbols changes how a name is read" {
 
   // A face has at most one nose.
   for eye in eyes.words() {
-    for nose in ["", "-", "_", "'", "--", "__", "''"] {
+    for nose in noses + ["--", "__", "''"] {
       expect misread_frames(tables, "", name, eye + nose, [nose + eye]) == []
     }
   }
@@ -227,7 +225,7 @@ fn name_within(text: Str) -> List<Glyph> {
 }
 
 fn openings() -> List<Text> {
-  faces = eyes.words().list().flat_map(eye => ["", "-", "_", "'"].map(nose => eye + nose))
+  faces = eyes.words().list().flat_map(eye => noses.map(nose => eye + nose))
   ["", "✧˖", "^", " ", "<3", "1️⃣"].flat_map(outer => (sides + faces).map(inner => outer + inner))
 }
 
@@ -257,7 +255,7 @@ test "what opens a name is a frame if a Latin letter and more follow, unless it'
 
 test "eyes that are no frame stay in their face" {
   for eye in eyes.words() {
-    for left in ["", "-", "_", "'"].map(nose => eye + nose) {
+    for left in noses.map(nose => eye + nose) {
       last = left.char_list().last() else panic("no eye is empty")
       for (start, mouth, rest) in [
         ("", "d", ""),

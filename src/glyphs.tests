@@ -1,9 +1,7 @@
 // These tests call the real Python.
-
-import unicode
+import ./samples { plain_text }
 
 fn kinds(text: Str) -> List<Kind> { Glyphs.of_nickname(text).map(glyph => glyph.kind) }
-fn plain(text: Str) -> Text { Glyphs.of_nickname(text).map(glyph => glyph.text).join("") }
 
 // Unicode orders the syllables so that their 28 finals repeat: none comes first, and ㄹ ninth.
 test "every Hangul syllable has the ending that its code point gives" {
@@ -44,22 +42,16 @@ test "blanks are gaps" {
   expect kinds(each(" ", "_", "\u{a0}", "\u{3000}", "\u{3164}")) == [:gap]
 }
 
-expect kinds("7７𝟕") == [:digit, :digit, :digit] and plain("7７𝟕") == "777"
-expect plain("LUNA Ｌｕｎａ 𝓛𝓾𝓷𝓪") == "luna luna luna"
-expect plain("l\u{332}u\u{200b}n\u{336}a\u{fe0f}") == "luna"
-expect plain("Rose\u{301}") == "rosé"
-expect plain("कमी") == "कमी" and plain("지\u{940}") == "지"
-expect plain("ㅇㅠ") == "ㅇㅠ"
+expect kinds("7７𝟕") == [:digit, :digit, :digit] and plain_text("7７𝟕") == "777"
+expect plain_text("LUNA Ｌｕｎａ 𝓛𝓾𝓷𝓪") == "luna luna luna"
+expect plain_text("l\u{332}u\u{200b}n\u{336}a\u{fe0f}") == "luna"
+expect plain_text("Rose\u{301}") == "rosé"
+expect plain_text("कमी") == "कमी" and plain_text("지\u{940}") == "지"
+expect plain_text("ㅇㅠ") == "ㅇㅠ"
 
 // Stet's own Unicode tables are a second opinion, and are newer than Python's.
 test "every emoji is an ornament" {
-  ranges = unicode.property_ranges("Emoji") else panic("that's a property")
-  for range in ranges.chunks(2) {
-    for code in max(range[0], 0x80)..=range[1] {
-      emoji = Char.of(u32(code)) else panic("an emoji is a character")
-      expect kinds("{emoji}\u{fe0f}") == [:ornament]
-    }
-  }
+  for emoji in samples.emoji { expect kinds(emoji) == [:ornament] }
 }
 
 test "any text can be read, and a heart after it is one more ornament" (text: Text) {

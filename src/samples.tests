@@ -1,10 +1,11 @@
-// Tables and characters that several modules' tests share.
+// Tables, characters and helpers that several modules' tests share.
 import unicode
 import ./glyphs { Glyphs }
 import ./readings { Reading }
 import ./sounds { FinalSound }
 import ./speech { Speech }
 import ./tables { Pronunciation, Tables }
+import ./words { text_of }
 
 // Reads entries such as "1=일 2=이".
 pub fn entries(text: Str) -> Map<Text, Reading> {
@@ -19,16 +20,16 @@ pub fn entries(text: Str) -> Map<Text, Reading> {
 
 // Reads entries such as "luna=루나 ෆ=-".
 pub fn word_entries(text: Str) -> Map<Text, Pronunciation> {
-  var words = Map<Text, Pronunciation>()
+  var listed = Map<Text, Pronunciation>()
   for entry in text.words() {
     if entry.strip_suffix("=-") is some(written) {
-      words[written] = :silent
+      listed[written] = :silent
     } else {
-      for written, reading in entries(entry) { words[written] = :spoken(reading) }
+      for written, reading in entries(entry) { listed[written] = :spoken(reading) }
     }
   }
 
-  words
+  listed
 }
 
 pub fn tables() -> Tables {
@@ -37,6 +38,16 @@ pub fn tables() -> Tables {
     words: word_entries("luna=루나 moon=문 angel=엔젤 me=미 s=에스 2ne1=투애니원 ㅋㅋ=크크"),
   }
 }
+
+// Returns those tables with some words marked as silent, such as "ෆ ㅋㅋ".
+pub fn tables_with_silent(silent_words: Str) -> Tables {
+  var listed = tables()
+  for word in silent_words.words() { listed.words[word] = :silent }
+  listed
+}
+
+// Returns the text as the tables and the book compare it.
+pub fn plain_text(text: Str) -> Text { text_of(Glyphs.of_nickname(text)) }
 
 pub fn sound_of(nickname: Str, listed: Tables) -> FinalSound {
   sounds.final_sound(Glyphs.of_nickname(nickname), listed)
@@ -59,3 +70,11 @@ pub fn chars_with(property: Str) -> List<Char> {
 
   chars
 }
+
+// Each has the variation selector that a phone types. The ASCII ones are only emoji as keycaps.
+pub const emoji: List<Text> =
+  chars_with("Emoji").filter(char => Int(char) >= 0x80).map(char => "{char}\u{fe0f}")
+
+pub const keycaps: List<Text> = "0123456789#*".char_list().map(key => "{key}\u{fe0f}\u{20e3}")
+
+pub fn without_selector(text: Str) -> Text { text.replace("\u{fe0f}", "") }

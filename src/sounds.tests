@@ -102,9 +102,7 @@ test "a Hangul filler beside a heart, a face or an amount is read as a space" {
   expect sound("민지{filler}0_0") == :unlisted("0_0")
 }
 
-fn with_silent_words() -> Tables {
-  Tables { ..samples.tables(), words: samples.word_entries("luna=루나 ෆ=- ㅋㅋ=- xx=- x3=- t_t=-") }
-}
+const silent_words = "ෆ ㅋㅋ xx x3 t_t"
 
 test "a name ends as its last word that isn't silent does" {
   (name, expected) = each(
@@ -124,7 +122,7 @@ test "a name ends as its last word that isn't silent does" {
     ("ෆ", :nothing_spoken),
     ("♡ㅋㅋ ෆ♡", :nothing_spoken),
   )
-  expect sound_of(name, with_silent_words()) == expected
+  expect sound_of(name, samples.tables_with_silent(silent_words)) == expected
 }
 
 test "a silent word takes no time, and makes a cue that leaves it out" {
@@ -135,5 +133,6 @@ test "a silent word takes no time, and makes a cue that leaves it out" {
     ("ㅋㅋ-7", 1, "칠"),
     ("Zxq ෆ 공주", 5, "zxq 공주"),
   )
-  expect Speech.of(Glyphs.of_nickname(name), with_silent_words()) == Speech { syllables, cue }
+  expect Speech.of(Glyphs.of_nickname(name), samples.tables_with_silent(silent_words))
+    == Speech { syllables, cue }
 }
