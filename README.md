@@ -1,14 +1,20 @@
 # thanks
 
-Fills a performer's Korean thank-you script with fans' nicknames, choosing the particle that fits each
-name's final sound. It prints the script in timed segments, and then the names that need a pronunciation.
+This command writes the script from which a Korean virtual performer thanks their fans. The particle after a
+name depends on the name's final sound, as in 민준**아** and 소라**야**, and a nickname's digits, foreign words and
+decorations make that easy to get wrong. The command fills the performer's templates with each nickname and
+its particle, and prints the lines in timed segments. Then it lists the names that need a pronunciation.
 
 ## Running it
-`stet build` writes tmp/main, and needs Python 3.11 or later and a C compiler. Keep the folder
-main.foreign beside the program, since it holds the Python that decomposes Hangul.
+Building needs Stet, Python 3.11 or later and a C compiler. From the project's top folder, run:
 
-    tmp/main example/fans.csv --templates example/templates.csv \
-      --digits example/digits.csv --words example/words.csv --segment-seconds 15
+```sh
+stet build
+tmp/main example/fans.csv --templates example/templates.csv \
+  --digits example/digits.csv --words example/words.csv --segment-seconds 15
+```
+
+The second command prints this script:
 
 ```text
 Segment 1 of 2 (13.8 s)
@@ -34,14 +40,16 @@ of a line. To answer one, add the word or number to its table, answer the name i
 a `reading`, and run the command again.
 
 A line takes `--syllable-ms` (200) for each syllable, and then `--pause-ms` (1000). A segment takes at
-most `--segment-seconds` (60). A line that's too long for any segment has one to itself, which is marked
-"over the limit".
+most `--segment-seconds` (60), and ends only when the next line wouldn't fit. Its header gives its time,
+rounded up. A line that's too long for any segment has one to itself, which is marked "over the limit".
 
 The exit code is 0 even if there are queries, 1 for a file that's unreadable or has a mistake, 2 for a wrong
 option, and 3 if the output couldn't be written or the book couldn't be saved.
 
+If you move tmp/main, keep the folder main.foreign beside it, since that holds the Python that it calls.
+
 ## The files
-Each is a UTF-8 CSV with a header, whose names may be in any case. Other columns are ignored. A row
+Each file is a UTF-8 CSV with a header, whose names may be in any case. Other columns are ignored. A row
 below the header is skipped if all of its cells are empty or just spaces.
 
 | File | Columns |
@@ -50,7 +58,7 @@ below the header is skipped if all of its cells are empty or just spaces.
 | Templates | `template`, and optionally `kind`. Fans of a kind take its templates in turn |
 | Digits | `written`, which is a number, and its `reading` in Hangul |
 | Words | `written`, which is one foreign word, and its `reading` in Hangul, or `-` if the word is silent |
-| Names | `nickname`, its `reading` in Hangul, which is blank until it's answered, and optionally an `id` |
+| The book of names | `nickname`, its `reading` in Hangul, which is blank until it's answered, and optionally an `id` |
 
 Rows with one `id` are one fan, who is thanked once, for the first `kind` that their rows name.
 
@@ -144,99 +152,45 @@ names need their own rows in the book.
   its line show backwards. A `reading` doesn't remove it.
 
 ## What's proved
-These rules are proved for the runs that finish, with two gaps:
+These rules are proved for every run that finishes. The proofs start from the files' contents as they were
+parsed, and take Python's word for what's a letter, a digit or a decoration. So the names under Limits can
+still be misread.
 
-- The proofs take Python's word for what's a letter, a digit or a decoration. They also start from the
-  fan list's rows, the tables, the templates and the book as those were read. So the names under Limits
-  can still be misread.
-- That each fan appears once is proved all the way from the rows to the printed text. The fans' order,
-  their kinds, their turns at the templates and how full a segment gets are each proved for the one step
-  that decides them. That those steps are joined up correctly is only tested.
+- **Each fan appears once.** Every id in the list gets exactly one line or one query in the output, with its
+  nickname as submitted, and nobody else gets any. It's a line exactly when the name's final sound is known.
+- **A final sound is never guessed.** It comes from the fan's own reading, the book's, or the name's last word
+  that isn't silent. That word has to be Hangul, be in the words table, or end in a number that the digits
+  table can read.
+- **The particle takes its form for that sound,** and the cue ends in the same sound. A name goes without a cue
+  only if its own last syllable has it.
+- **Decorations at a name's end never change its final sound.** Those around it never change its reading from
+  the book, unless it has nothing else.
+- **The book's rows are tried in the order given above,** and an unanswered row hides no answer.
+- **Adding queries only adds to the end of the book's text.** Nothing is saved without `--add-queries`, and no
+  other file ever is.
+- **A segment fits its limit unless it's a single line,** at the pace that the options give. A line is timed
+  for its name, its particle and its template's words. A silent word takes no time, and a name with one gets
+  a cue. How long a performer really takes is an estimate.
+- **Once the options are read, the exit code is 0 only if the whole output was written.**
 
-The fans:
+The fans' order, their kinds, their turns at the templates and how full a segment gets are each proved only
+for the one step that decides them.
 
-- **Each fan appears once.** Every id in the list gets exactly one line or one query, with its nickname
-  as submitted, and nobody else gets any. It's a line exactly when the name's final sound is known. A query
-  names the word or number that's missing, if there is one.
-- Fans keep the order of their first rows, and each has the first kind that their rows name. A fan has
-  their own reading exactly when one of their rows gives one.
-- Rows are merged into fans unless one has no id, gives its id a second nickname or reading, or has a line
-  break or a control character in its id or nickname. A nickname may have a tab.
-- Fans of a kind take its templates in turn, and a list is refused if any row names a kind that has none.
-
-The book:
-
-- A fan without their own reading takes that of the row with their name and id, or else of the row with
-  their name and no id. Failing both, the same goes for their name without the silent words at its ends.
-  The book changes nothing else about the fans. Finding those silent words, and which names count as the
-  same, is only tested.
-- An unanswered row hides no answer, and two rows clash only if they give one name and id different
-  readings.
-- Decorations around a name never change its reading from the book, unless it has nothing else.
-- The book is saved only for `--add-queries`, once the script has been filled, and no other file is saved.
-- **Adding queries only adds to the end of the book.** That's proved of the new text. That this text is
-  what's saved is only tested.
-
-Particles and cues:
-
-- A line is the template with the nickname copied in exactly, followed by the particle's form for the
-  final sound.
-- **A final sound is never guessed.** It comes from the fan's own reading or the book's, or else from the
-  name's last word that isn't silent. That word has to be Hangul, be in the words table, or end in a
-  number that the digits table can read.
-- A number is queried only if the digits table lacks an entry that it needs, or if punctuation joins it to
-  other digits. NOTES.md says which entries it needs.
-- Decorations at the end of a name never change its final sound, or whether that's known.
-- A cue's last syllable has the sound that the particle was chosen for. In a line with no cue, the name's
-  own last syllable has it.
-- **A silent word takes no time,** and a name that has one gets a cue. That the whole cue leaves it out is
-  only tested.
-
-Timing and output:
-
-- A line's syllables are those of its name, its particle and its template's words. A word counts as its
-  reading does, or one for each letter if no table has it, and no Hangul is left out.
-- At the pace that the options give, a segment fits its limit unless it's a single line, and it only
-  ends when the next line wouldn't fit. How long a performer really takes is an estimate.
-- The output has each line and query once and in order. A header gives its segment's time, rounded up,
-  and says "over the limit" exactly when it is. Once the options are read, the exit code is 0 only if
-  the whole output was written.
-
-## What's checked as it runs
-Each character that Python returns is compared with its code point, to see whether it's a Hangul
-syllable and how it ends. If the two ever disagreed, the program would stop without printing a script.
+One rule is checked as the program runs. If Python and a character's code point ever disagreed on whether
+it's a Hangul syllable, or how it ends, the program would stop without printing a script.
 
 ## What's only tested
-- The rest of the Python, which says what's a decoration, a letter or a digit, and finds faces and
-  amounts. So for the text that a fan submits, it's only tested that decorations change nothing, and that
-  nothing spoken is skipped. Every emoji, space and invisible character, and every unspoken symbol that
-  Python 3.11 knows, is tried after fifteen kinds of name and on both sides of four. Pairs of common
-  symbols are tried around sixteen, and generated runs of decorations after generated text. Where a symbol
-  makes a face or an amount, by the tests' own rule, the name has to be queried. The tests also try all
-  11,172 syllables, the letters and numbers of every script, the fonts and widths, every currency, and
-  some 500 faces, with each blank in each place. NOTES.md lists the marks and symbols that do change how
-  a name is read, and those that are skipped though they may have a sound.
-- Where a frame or a typed heart ends. Common symbols and every pair of eyes are tried before names that begin
-  with a lone letter, and common symbols between a heart and a number. That every emoji and keycap inside
-  a word is compared as itself.
-- That a template's particle in one form is refused, which is tried behind generated mixes of decorations
-  and words. That blank rows are skipped and the others keep their lines, which is tried on generated files.
-- Reading CSV, the tables and the templates, which characters count as line breaks or controls, and that
-  a fan's `kind` and `reading` are those typed in their row. The tables' readings are the agency's, and
-  nothing checks that they're right.
-- How the book's cells are read, which names count as the same, which rows are written, and that the
-  extended text is what's saved. So it's only tested that the book stays readable, and that filling in an
-  added row puts its fans in the script. Both are tried on generated names, and the output and the saved
-  book are compared with a simple model's.
-- That two runs at once neither lose nor double a row, and that a kill, a power cut or a failing disk
-  leaves the old book or the whole new one. These are simulated at each file operation, and four real runs
-  add 10,000 names at once.
-- The particles' spellings, the cue's text before its last syllable, and where the words before the last
-  one begin and end, which affects the timing.
-- That a reading of `-` marks a word as silent, and is refused in the other files. That a line's whole cue
-  leaves its silent words out, though the step that joins a cue is proved to skip them, and that one before
-  a number, as in ෆ7, makes a cue too.
-- That a valid set of files is accepted, as when no fan is left with a blank kind that has no template,
-  and that a mistake is reported with the right line. The whole output, headers included, is compared with
-  a simple model's on generated lists that have repeated ids, readings and several kinds for one fan. The
-  command is also run on 40,000 fans.
+- **Telling decorations, frames, hearts, faces and amounts from words** is only tested. So for the text that a
+  fan types, nothing proves that decorations change nothing, or that no spoken word is skipped. The tests try
+  every Hangul syllable and emoji, the letters of every script, and some 500 faces.
+- **Reading the files** is only tested. That includes the tables' `-`, blank rows, a fan's typed kind and
+  reading, the refusal of a particle in one form, accepting valid files, and the line given for a mistake.
+  Nothing checks that the agency's readings are right.
+- **Matching and saving the book** is only tested. That includes which names count as the same, finding the
+  silent words at their ends, which rows are added, and that the extended text is what's saved. Simulations
+  try two runs at once, and a kill, a power cut or a failing disk at each file operation.
+- **The rest of the output** is only tested. That includes the particles' spellings, a cue before its last
+  syllable, where a name's earlier words begin and end, and that the proved steps are joined up correctly.
+  The whole output is compared with a simple model's on generated lists, and the command is run on 40,000 fans.
+
+To check all of this, run `stet prove --thorough` and then `stet test --thorough --scripts`.
