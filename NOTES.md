@@ -63,9 +63,9 @@ These are the rules that neither SPEC.md nor README.md gives.
   and `{name}ෆෆ아` is accepted.
 
 ### Mistakes in the files
-- A mistake in any file stops the run before anything is printed. Mistakes include two nicknames or two
-  readings for one id, an entry that no name could match, and a line break or a control character in an id,
-  a nickname or a template. Of those three, only a nickname may have a tab inside it.
+- A mistake in any file stops the run before anything is printed. Mistakes include a fan with no id, two
+  nicknames or two readings for one id, an entry that no name could match, and a line break or a control
+  character in an id, a nickname or a template. Of those three, only a nickname may have a tab inside it.
 - Two readings for one entry of a table, or for one name and id in the book, are a mistake unless they
   differ only by spaces. The book's is reported with both lines.
 - Spaces around an id or a reading are dropped, even around `-`. That reading is a mistake outside the words

@@ -36,8 +36,8 @@ Names needing a pronunciation: 3
 
 The particle follows the whole nickname, decorations included. The brackets after a line are its cue, which
 gives the reading that the particle was chosen for. A name whose final sound is unknown gets a query in place
-of a line. To answer one, add the word or number to its table, answer the name in the book, or give that fan
-a `reading`, and run the command again.
+of a line, which names any word or number that's missing. To answer it, add that to its table, answer the name
+in the book, or give that fan a `reading`, and run the command again.
 
 A line takes `--syllable-ms` (200) for each syllable, and then `--pause-ms` (1000). A segment takes at
 most `--segment-seconds` (60), and ends only when the next line wouldn't fit. Its header gives its time,
@@ -141,7 +141,7 @@ names need their own rows in the book.
 ### Entries that don't match
 - The words table lists a face as its query spells it. So the entry for `소라^0^` is `^0`, and `^0^` is refused.
 - `ෆ♡Day6` is one word, and the `^ㅎ` of `소라^^ㅎ` is a face, so marking ෆ or ㅎ as silent doesn't cover them.
-- The marks `ˎˊ` are letters too, so `민준ˎˊ` is queried until the words table lists them.
+- Unicode calls the marks `ˎˊ` letters, so `민준ˎˊ` is queried until the words table lists them.
 - A spreadsheet that saves a book's id 007 as 7 cuts that row off from its fan.
 - One fan's two readings clash even if they differ only by a space, which stops the run.
 
